@@ -1,0 +1,37 @@
+// What a favor is, and what it means for favors to come full circle.
+
+// The picture has room for this many houses, and a color for each.
+pub const max_neighbors = 24
+
+// A neighbor keeps the same number for as long as they live on the street.
+pub type Neighbor = Int where 0 <= it < max_neighbors
+
+// One good turn. Someone who helped three times has done three equal favors.
+pub data Favor { helper: Neighbor, helped: Neighbor }
+pub Favor is Ordered
+
+// Favors given, minus favors received.
+pub fn balance(favors: [Favor], neighbor: Neighbor) -> Int {
+  favors.count(favor => favor.helper == neighbor) - favors.count(favor => favor.helped == neighbor)
+}
+
+// Whoever is helped by one favor is the helper in the next.
+pub spec fn is_chain(chain: [Favor]) -> Bool {
+  every i in 1..chain.size { chain[i - 1].helped == chain[i].helper }
+}
+
+pub spec fn leads(chain: [Favor], from: Neighbor, to: Neighbor) -> Bool {
+  chain.size > 0
+    and is_chain(chain)
+    and chain[0].helper == from
+    and chain[chain.size - 1].helped == to
+}
+
+// A loop is a chain that ends with the neighbor who began it.
+pub spec fn is_loop(chain: [Favor]) -> Bool {
+  chain.size > 0 and leads(chain, chain[0].helper, chain[0].helper)
+}
+
+pub spec fn is_among(chain: [Favor], favors: [Favor]) -> Bool {
+  every favor in chain { favors.has(favor) }
+}
