@@ -1,0 +1,79 @@
+// Lifts a whole street's necklaces, shortest first. The claims on Lifting are the brief's rules.
+import ./favor { Favor, Neighbor, balance, is_among, is_loop }
+import ./loops { shortest_loop }
+import ./necklace { Necklace, copies, visits_each_once }
+
+// `strings[n]` has the beads that still hang between the balconies once n necklaces are up.
+pub type Lifting { pub readonly necklaces: List<Necklace>, pub readonly strings: List<List<Favor>> }
+  claim @strings.size == @necklaces.size + 1
+  // At every stage, each favor is exactly one bead, either in a necklace or on a string.
+  claim every n in 0..@strings.size { has_every_bead(@strings[0], @necklaces[..n], @strings[n]) }
+  // Each necklace follows real favors, and no shorter loop was there to be taken.
+  claim every n in 0..@necklaces.size { is_shortest(@necklaces[n].round, @strings[n]) }
+  // Lifting never changes anyone's favors given minus favors received.
+  claim every n in 0..@strings.size { has_same_balances(@strings[0], @strings[n]) }
+
+pub fn lift_all(favors: [Favor]) -> Lifting {
+  claim result.strings[0] == favors
+  claim has_no_loop(result.strings[result.necklaces.size])
+
+  var lifting = Lifting { necklaces: [], strings: [favors] }
+  loop {
+    invariant lifting.strings[0] == favors
+
+    if not lifting.lift_next() { return lifting }
+  }
+}
+
+// Returns false if there's no loop left.
+fn Lifting.lift_next(edit self) -> Bool {
+  claim @strings[0] == old @strings[0]
+  claim result or has_no_loop(@strings[@necklaces.size])
+
+  var hanging = @strings[@necklaces.size]
+  round = shortest_loop(distinct(hanging)) else return false
+  proof shortest_has_no_detour(round, hanging)
+  @necklaces.push(necklace.lift(round, edit hanging))
+  @strings.push(hanging)
+  true
+}
+
+// One favor for each string. They're sorted, so that ties don't depend on what was entered first.
+pub fn distinct(favors: [Favor]) -> List<Favor> {
+  claim every favor: Favor { result.has(favor) == favors.has(favor) }
+
+  Set.of(favors).keys().sorted()
+}
+
+spec fn has_every_bead(favors: [Favor], lifted: [Necklace], hanging: [Favor]) -> Bool {
+  every favor: Favor {
+    lifted.sum(each => copies(each.beads, favor)) + copies(hanging, favor) == copies(favors, favor)
+  }
+}
+
+spec fn is_shortest(round: [Favor], hanging: [Favor]) -> Bool {
+  is_among(round, hanging) and every other: [Favor] {
+    if is_loop(other) and is_among(other, hanging) { round.size <= other.size }
+  }
+}
+
+spec fn has_same_balances(before: [Favor], after: [Favor]) -> Bool {
+  every neighbor: Neighbor { balance(after, neighbor) == balance(before, neighbor) }
+}
+
+spec fn has_no_loop(hanging: [Favor]) -> Bool {
+  every chain: [Favor] { not (is_loop(chain) and is_among(chain, hanging)) }
+}
+
+// A loop that came to someone twice would have a shorter one between the two visits.
+proof fn shortest_has_no_detour(round: [Favor], hanging: [Favor]) {
+  require is_loop(round) and is_shortest(round, hanging)
+  claim visits_each_once(round)
+
+  prove every later in 0..round.size {
+    every earlier in 0..later {
+      is_among(round[earlier..later], hanging)
+        and is_loop(round[earlier..later]) == (round[earlier].helper == round[later].helper)
+    }
+  }
+}
