@@ -1,4 +1,5 @@
 // What a favor is, and what it means for favors to come full circle.
+import json { Json }
 
 // The picture has room for this many houses, and a color for each.
 pub const max_neighbors = 24
@@ -9,6 +10,11 @@ pub type Neighbor = Int where 0 <= it < max_neighbors
 // One good turn. Someone who helped three times has done three equal favors.
 pub data Favor { helper: Neighbor, helped: Neighbor }
 pub Favor is Ordered
+pub Favor is Json
+
+pub fn Favor.involves(self, neighbor: Neighbor) -> Bool {
+  @helper == neighbor or @helped == neighbor
+}
 
 // Favors given, minus favors received.
 pub fn balance(favors: [Favor], neighbor: Neighbor) -> Int {

@@ -1,0 +1,116 @@
+// Who lives on a street, and the favors that they've done for each other.
+import json { Json }
+import unicode
+import ./favor { Favor, Neighbor, max_neighbors }
+import ./necklace { copies }
+
+// Every favor is drawn as a bead of its own, and more than this would be a blur.
+pub const max_favors = 999
+pub const max_name_length = 20
+
+pub type Times = Int where 1 <= it <= max_favors
+
+pub table Refusal | message: Str {
+  no_name         | "A neighbor needs a name."
+  long_name       | "A name can have up to 20 characters."
+  name_taken      | "Another neighbor has that name."
+  same_neighbor   | "A favor takes two different neighbors."
+  no_house        | "The street has room for 24 neighbors."
+  no_beads        | "The street has room for 999 favors."
+}
+
+// `names` is in the order of the houses.
+pub type Street {
+  pub readonly names: Map<Neighbor, Text> = Map(),
+  pub readonly favors: List<Favor> = [],
+}
+  claim @favors.size <= max_favors
+  // Every bead has two different balconies to hang between.
+  claim every favor in @favors {
+    favor.helper != favor.helped and @names.has(favor.helper) and @names.has(favor.helped)
+  }
+
+pub Street is Json
+
+pub fn Street.new() -> Street { Street {} }
+
+pub fn Street.name(self, neighbor: Neighbor) -> Text {
+  @names.get(neighbor) else panic("nobody on the street has this number")
+}
+
+// Names that differ only in case or spacing belong to the same neighbor.
+pub fn Street.find(self, name: Str) -> Neighbor? {
+  key = unicode.name_key(name)
+  @names.keys().first_where(neighbor => unicode.name_key(@name(neighbor)) == key)
+}
+
+// Anyone who's new to the street gets the next house along.
+pub fn Street.record(edit self, helper: Str, helped: Str, times: Times) -> Favor fails Refusal {
+  claim if fails {
+    identical(self, old self)
+  } else {
+    @favors == old @favors + List.filled(times, result)
+  }
+
+  claim every neighbor, name in old @names { @names.get(neighbor) == name }
+
+  // This works on a copy, so that a refusal leaves nobody moved in.
+  var grown = copy self
+  favor = Favor { helper: grown.move_in(helper), helped: grown.move_in(helped) }
+  grown.add(favor, times)
+  self = grown
+  favor
+}
+
+fn Street.move_in(edit self, typed: Str) -> Neighbor fails Refusal {
+  name = tidy_name(typed)
+  if @find(name) is some(known) { return known }
+  for neighbor in 0..max_neighbors {
+    if @names.has(neighbor) { continue }
+    @names[neighbor] = name
+    return neighbor
+  }
+
+  fail Refusal.no_house
+}
+
+fn Street.add(edit self, favor: Favor, times: Times) fails Refusal {
+  require @names.has(favor.helper) and @names.has(favor.helped)
+
+  if favor.helper == favor.helped { fail Refusal.same_neighbor }
+  if @favors.size + times > max_favors { fail Refusal.no_beads }
+  @favors.grow_by(times, favor)
+}
+
+// Takes one bead off a string.
+pub fn Street.take_back(edit self, favor: Favor) {
+  claim copies(@favors, favor) == max(copies(old @favors, favor) - 1, 0)
+  claim every other: Favor {
+    other == favor or copies(@favors, other) == copies(old @favors, other)
+  }
+
+  _ = @favors.remove(@favors.find(favor) else return)
+}
+
+pub fn Street.cut_string(edit self, favor: Favor) { @favors.retain(other => other != favor) }
+
+pub fn Street.rename(edit self, neighbor: Neighbor, typed: Str) fails Refusal {
+  require @names.has(neighbor)
+
+  name = tidy_name(typed)
+  if @find(name) is some(other) and other != neighbor { fail Refusal.name_taken }
+  @names[neighbor] = name
+}
+
+// The favors that they gave and received go with them.
+pub fn Street.move_out(edit self, neighbor: Neighbor) {
+  @favors.retain(favor => not favor.involves(neighbor))
+  @names.retain((other, _) => other != neighbor)
+}
+
+fn tidy_name(typed: Str) -> Text fails Refusal {
+  name = unicode.words(typed).join(" ")
+  if name.chars.all(c => c.is_space() or unicode.is_default_ignorable(c)) { fail Refusal.no_name }
+  if unicode.grapheme_count(name) > max_name_length { fail Refusal.long_name }
+  name
+}

@@ -1,0 +1,63 @@
+import ./helpers { favors }
+
+fn three_neighbors() -> Street {
+  var street = Street()
+  _ = street.record("Ada", "Ben", 2)
+  _ = street.record("Ben", "Cleo", 1)
+  _ = street.record("Cleo", "Ada", 1)
+  street
+}
+
+test "a name is the same neighbor whatever its case and spacing" {
+  var street = Street()
+  _ = street.record(" Mrs  Öz ", "Ben", 1)
+  _ = street.record("BEN", "mrs öz", 2)
+  expect street.names.values() == ["Mrs Öz", "Ben"]
+  expect street.favors == favors("ab ba ba")
+}
+
+test "a favor needs two neighbors with sensible names" {
+  var street = Street()
+  expect street.record("Ada", " \u{200b}", 1) fails Refusal.no_name
+  expect street.record("Ada", "ada", 1) fails Refusal.same_neighbor
+  expect street.record("Ada", "é".repeat(21), 1) fails Refusal.long_name
+  expect street == Street()
+  _ = street.record("Ada", "é".repeat(20), 1)
+}
+
+test "a street holds 24 neighbors and 999 favors" {
+  var street = Street()
+  for i in 1..24 { _ = street.record("Ada", "No. {i}", 1) }
+  expect street.record("Ada", "Zed", 1) fails Refusal.no_house
+  _ = street.record("No. 1", "Ada", 999 - 23)
+  expect street.record("No. 2", "Ada", 1) fails Refusal.no_beads
+}
+
+test "a bead can be taken back, or its whole string cut" {
+  var fewer = three_neighbors(), cut = three_neighbors()
+  fewer.take_back(favors("ab")[0])
+  cut.cut_string(favors("ab")[0])
+  expect fewer.favors == favors("ab bc ca")
+  expect cut.favors == favors("bc ca")
+}
+
+test "a neighbor can be renamed, but not to another's name" {
+  var street = three_neighbors()
+  expect street.rename(1, "ADA") fails Refusal.name_taken
+  street.rename(1, "BEN")
+  expect street.names.values() == ["Ada", "BEN", "Cleo"]
+}
+
+test "a newcomer gets the last house, and none of the favors of someone who left" {
+  var street = three_neighbors()
+  street.move_out(0)
+  _ = street.record("Dev", "Cleo", 1)
+  expect street.favors == favors("bc ac")
+  expect json.decode<Street>(json.encode(street)).names.values() == ["Ben", "Cleo", "Dev"]
+}
+
+test "a saved street is refused if a favor has no balcony" {
+  expect json.try_decode<Street>(`{"names":[[0,"A"],[1,"B"]],"favors":[{"helper":0,"helped":1}]}`)
+    is not none
+  expect json.try_decode<Street>(`{"names":[[0,"A"]],"favors":[{"helper":0,"helped":1}]}`) is none
+}
