@@ -14,3 +14,10 @@ test "the street curls into a circle, and straightens again" {
   wait(2s)
   expect tab.attribute(ada, "transform") == straight
 }
+
+test "each favor hangs as one bead, on the string between its two neighbors" {
+  tab = open_tab("/")
+  expect tab.count(css(".strings .bead")) == 62
+  expect tab.count(css(`.strings [data-favor="3-4"] .bead`)) == 6
+  expect tab.count(css(`.strings [data-favor="4-3"] .bead`)) == 4
+}

@@ -67,6 +67,7 @@ pub fn find(houses: [House], neighbor: Neighbor) -> House {
 pub fn House.top_floor(self) -> F64 { ground_floor + F64(@stories) * story * @stretch }
 
 pub fn House.balcony(self) -> Point { @at_height(@top_floor() + balcony_height) }
+pub fn House.headroom(self) -> F64 { (@top_floor() + balcony_height) * @scale }
 pub fn House.rooftop(self) -> Point { @at_height(@top_floor() + top_floor_and_roof) }
 
 fn House.at_height(self, height: F64) -> Point {

@@ -1,7 +1,9 @@
 // The whole scene, from the back to the front.
 import ../layout/houses
+import ../layout/strings
 import ../ledger
 import ../motion
+import ./beads { Beads, Glass }
 import ./facade { Facade, Nameplate }
 import ./scenery
 
@@ -13,6 +15,12 @@ pub view Picture() {
     <scenery.Sky stage={@stage} curl={motion.pavement.curl}/>
     for house in @homes { <Facade house={house}/> }
     <scenery.Pavement pavement={motion.pavement}/>
+    for house in @homes { <Glass neighbor={house.neighbor}/> }
+    <g class="strings">
+      for strand in strings.hang(ledger.street.favors, @homes) key strand.favor {
+        <Beads strand={strand}/>
+      }
+    </g>
     for label in houses.labels(@homes, motion.pavement) { <Nameplate label={label}/> }
   </svg>
 }

@@ -1,0 +1,53 @@
+// Drapes strings of beads between the balconies.
+import ../rules/favor { Favor }
+import ../rules/lifting { distinct }
+import ../rules/necklace { copies }
+import ./houses { House }
+import ./point { Point, blend }
+import ./thread { Bead, Seat, Thread }
+
+// The beads that one neighbor gave another, on a string or as a part of a necklace.
+pub data Strand { favor: Favor, cord: Thread, beads: List<Bead> }
+
+// A string before it has any beads.
+pub data Line { cord: Thread, bead_radius: F64 }
+
+pub fn Line.seats(self, count: Int) -> List<Seat> {
+  @cord.seats(count, @bead_radius, 2.0 * @bead_radius)
+}
+
+pub fn drape(favor: Favor, homes: [House]) -> Line {
+  (from, to) = (houses.find(homes, favor.helper), houses.find(homes, favor.helped))
+  (start, end) = (from.balcony(), to.balcony())
+  span = max((end - start).length(), 1.0)
+  down = (Point.upward(from.lean) + Point.upward(to.lean)) * -0.5
+
+  // Each string keeps to its right, which parts it from the one that comes back the other way.
+  belly = down * sag(from, to, homes) + (end - start).turned_right() * (13.0 / span)
+
+  Line {
+    cord: Thread.along(t => start.toward(end, t) + belly * (4.0 * t * (1.0 - t))),
+    bead_radius: 8.5 * from.scale.sqrt(),
+  }
+}
+
+// Longer strings hang lower, so that each row of beads has a height to itself.
+fn sag(from: House, to: House, homes: [House]) -> F64 {
+  span = (to.doorstep - from.doorstep).length()
+  headroom = (from.headroom() + to.headroom()) / 2.0
+  lowest_balcony = homes.map(house => house.headroom()).min() else headroom
+
+  houses_apart = span / (houses.width * from.scale)
+  dip = 0.88 * ((houses_apart - 0.55) * 3.5 / max(F64(homes.size), 9.0)).tanh()
+  when_straight = headroom - lowest_balcony * (1.0 - dip)
+  when_round = headroom + 0.25 * span - 12.0
+  blend(when_round, when_straight, from.stretch)
+}
+
+pub fn hang(hanging: [Favor], homes: [House]) -> List<Strand> {
+  distinct(hanging).map(favor => {
+    line = drape(favor, homes)
+    beads = line.seats(copies(hanging, favor)).map(seat => line.cord.bead(seat))
+    Strand { favor, cord: line.cord, beads }
+  })
+}
