@@ -9,12 +9,14 @@ import ./thread { Bead, Seat, Thread }
 // The beads that one neighbor gave another, on a string or as a part of a necklace.
 pub data Strand { favor: Favor, cord: Thread, beads: List<Bead> }
 
-// A string before it has any beads.
-pub data Line { cord: Thread, bead_radius: F64 }
-
-pub fn Line.seats(self, count: Int) -> List<Seat> {
-  @cord.seats(count, @bead_radius, 2.0 * @bead_radius)
+pub fn Strand.new(favor: Favor, cord: Thread, seats: [Seat]) -> Strand {
+  Strand { favor, cord, beads: seats.map(seat => cord.bead(seat)) }
 }
+
+// A thread before it has any beads.
+pub data Line { cord: Thread, bead_radius: F64, clearance: F64 }
+
+pub fn Line.seats(self, count: Int) -> List<Seat> { @cord.seats(count, @bead_radius, @clearance) }
 
 pub fn drape(favor: Favor, homes: [House]) -> Line {
   (from, to) = (houses.find(homes, favor.helper), houses.find(homes, favor.helped))
@@ -28,6 +30,7 @@ pub fn drape(favor: Favor, homes: [House]) -> Line {
   Line {
     cord: Thread.along(t => start.toward(end, t) + belly * (4.0 * t * (1.0 - t))),
     bead_radius: 8.5 * from.scale.sqrt(),
+    clearance: 16.0 * from.scale,
   }
 }
 
@@ -47,7 +50,6 @@ fn sag(from: House, to: House, homes: [House]) -> F64 {
 pub fn hang(hanging: [Favor], homes: [House]) -> List<Strand> {
   distinct(hanging).map(favor => {
     line = drape(favor, homes)
-    beads = line.seats(copies(hanging, favor)).map(seat => line.cord.bead(seat))
-    Strand { favor, cord: line.cord, beads }
+    Strand(favor, line.cord, line.seats(copies(hanging, favor)))
   })
 }

@@ -43,8 +43,14 @@ pub fn Thread.toward(self, other: Thread, share: F64) -> Thread {
   Thread { points: List.filled_by(segments + 1, i => @points[i].toward(other.points[i], share)) }
 }
 
-pub fn Seat.toward(self, other: Seat, share: F64) -> Seat {
-  Seat { share: blend(@share, other.share, share), radius: blend(@radius, other.radius, share) }
+// Moves each bead this share of the way from one seat to another.
+pub fn slide(from: [Seat], to: [Seat], share: F64) -> List<Seat> {
+  require from.size == to.size
+
+  List.filled_by(from.size, i => Seat {
+    share: blend(from[i].share, to[i].share, share),
+    radius: blend(from[i].radius, to[i].radius, share),
+  })
 }
 
 // Gathers beads in the middle of the thread, `clearance` away from its ends. They shrink to fit.

@@ -1,0 +1,76 @@
+// The shape of a necklace, as it rises from the street and once it's in the sky.
+import math { pi }
+import ../rules/favor { Favor, Neighbor }
+import ../rules/necklace { Necklace, copies }
+import ./houses { House }
+import ./point { Point }
+import ./sky { Hoop }
+import ./strings { Line, Strand }
+import ./thread { Thread }
+
+// A charm marks where a neighbor received one strand, and passed on the next.
+pub data Charm { key neighbor: Neighbor, middle: Point, radius: F64 }
+
+pub data Garland { strands: List<Strand> = [], charms: List<Charm> = [] }
+
+// A necklace on its way up, and what it leaves on the strings that it came from.
+pub data Flight { garland: Garland = Garland {}, left_behind: List<Strand> = [] }
+
+// The favors go clockwise from the top.
+pub fn aloft(necklace: Necklace, hoop: Hoop) -> Garland {
+  var garland = Garland {}
+  for i, favor in necklace.round {
+    line = arc(necklace, i, hoop, 0.0)
+    garland.add(Strand(favor, line.cord, line.seats(necklace.laps)), charm_radius(necklace, hoop))
+  }
+
+  garland
+}
+
+// `height` goes from 0, where the beads are still on their strings, to 1, where they're on a hoop
+// that has turned by `spin`.
+pub fn rise(
+  necklace: Necklace,
+  hanging: [Favor],
+  homes: [House],
+  hoop: Hoop,
+  spin: F64,
+  height: F64,
+) -> Flight {
+  var flight = Flight {}
+  for i, favor in necklace.round {
+    (low, high) = (strings.drape(favor, homes), arc(necklace, i, hoop, spin))
+    before = low.seats(copies(hanging, favor))
+    staying = before.size - necklace.laps
+
+    leaving = thread.slide(before[staying..], high.seats(necklace.laps), height)
+    strand = Strand(favor, low.cord.toward(high.cord, height), leaving)
+    flight.garland.add(strand, charm_radius(necklace, hoop) * height.sqrt())
+
+    if staying == 0 { continue }
+    closing_up = thread.slide(before[..staying], low.seats(staying), height)
+    flight.left_behind.push(Strand(favor, low.cord, closing_up))
+  }
+
+  flight
+}
+
+fn Garland.add(edit self, take strand: Strand, radius: F64) {
+  @charms.push(Charm { neighbor: strand.favor.helper, middle: strand.cord.points[0], radius })
+  @strands.push(strand)
+}
+
+fn arc(necklace: Necklace, index: Int, hoop: Hoop, spin: F64) -> Line {
+  sweep = 2.0 * pi / F64(necklace.round.size)
+  Line {
+    cord: Thread.along(
+      t => hoop.center + Point.upward(spin + sweep * (F64(index) + t)) * hoop.radius
+    ),
+    bead_radius: min(hoop.radius * 0.13, 10.0),
+    clearance: charm_radius(necklace, hoop) * 1.2,
+  }
+}
+
+fn charm_radius(necklace: Necklace, hoop: Hoop) -> F64 {
+  hoop.radius * min(0.21, 1.5 / F64(necklace.round.size))
+}
