@@ -1,18 +1,15 @@
-import ./motion
-import ./picture/picture { Picture }
+import ./panels/theater { Theater }
 
 view Page() {
   <main class="dark">
-    <h1>"Favors Come Back Around"</h1>
-    <Picture/>
-    <label>
-      <input
-        type="checkbox"
-        role="switch"
-        checked={motion.is_curled}
-        on.change={motion.set_curled(checked)}
-      />
-      "Curl the street"
-    </label>
+    <header>
+      <hgroup>
+        <h1>"Favors " <em>"Come Back Around"</em></h1>
+        <p>
+          "Hang your street’s good turns as beads, and lift out the ones that came full circle."
+        </p>
+      </hgroup>
+    </header>
+    <Theater/>
   </main>
 }

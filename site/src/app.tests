@@ -1,23 +1,87 @@
-import test_tabs { css, open_tab, wait }
+import test_tabs { css, open_blank_tab, wait }
+import ./helpers { beads_in, caption, lift_everything, necklace, open_street }
 
 with test_tabs
 
-test "the street curls into a circle, and straightens again" {
-  tab = open_tab("/")
+const lantern_lane = "ab5 bc3 bd3 ca3 cd3 ce2 de6 di3 ed4 ef5 fg4 fh3 ga2 gh4 hc2 hi6 ig4"
+
+test "each favor hangs as one bead, on the string between its two neighbors" {
+  tab = open_street()
   expect tab.texts(css(".name")).join(" ") == "Ada Ben Cleo Dev Elif Femi Greta Hugo Ines"
+  expect beads_in(tab, ".strings") == lantern_lane
+  expect caption(tab) == "62 favors hang between the balconies. 5 necklaces are hiding among them."
+}
+
+test "the necklaces rise shortest first, and the rest stay on their strings" {
+  tab = open_street()
+  lift_everything(tab)
+  expect beads_in(tab, necklace(1)) == "de4 ed4"
+  expect beads_in(tab, necklace(2)) == "ab3 bc3 ca3"
+  expect beads_in(tab, necklace(3)) == "gh4 hi4 ig4"
+  expect beads_in(tab, necklace(4)) == "ce2 ef2 fh2 hc2"
+  expect beads_in(tab, necklace(5)) == "ab2 bd2 de2 ef2 fg2 ga2"
+  expect beads_in(tab, ".strings") == "bd1 cd3 di3 ef1 fg2 fh1 hi2"
+  expect tab.texts(css("{necklace(4)} .charm")) == ["Cl", "El", "Fe", "Hu"]
+  expect caption(tab) == "49 of 62 favors came back around, and 13 flowed onward."
+}
+
+test "every frame has all 62 beads, even if the street curls and the lifting is called off" {
+  tab = open_street()
+  always(
+    () => tab.count(css(".bead")) == 62,
+    () => {
+      tab.click("Lift the necklaces")
+      wait(3s)
+      expect caption(tab) == "Ada helped Ben, who helped Cleo, who helped Ada."
+      tab.click("Curl the street")
+      wait(1500ms)
+      tab.click("Hang them back")
+      wait(3s)
+    },
+  )
+  expect beads_in(tab, ".strings") == lantern_lane
+}
+
+test "the slider lifts and lowers necklaces one at a time" {
+  tab = open_street()
+  tab.type("Necklaces to lift", "2")
+  wait(5s)
+  expect caption(tab) == "17 of 62 favors came back around so far. 3 necklaces are still hiding."
+  tab.type("Necklaces to lift", "1")
+  wait(2s)
+  expect tab.texts(css(".steps .count")) == ["1 of 5"]
+  expect tab.count(css(".strings .bead")) == 54
+}
+
+test "the street curls into a circle, and straightens again" {
+  tab = open_street()
   ada = css(".name", text: "Ada")
   straight = tab.attribute(ada, "transform")
   tab.click("Curl the street")
-  wait(2s)
+  wait(3s)
   expect tab.attribute(ada, "transform") != straight
   tab.click("Curl the street")
-  wait(2s)
+  wait(3s)
   expect tab.attribute(ada, "transform") == straight
 }
 
-test "each favor hangs as one bead, on the string between its two neighbors" {
-  tab = open_tab("/")
-  expect tab.count(css(".strings .bead")) == 62
-  expect tab.count(css(`.strings [data-favor="3-4"] .bead`)) == 6
-  expect tab.count(css(`.strings [data-favor="4-3"] .bead`)) == 4
+test "necklaces spin until they're told to stop" {
+  tab = open_street()
+  lift_everything(tab)
+  ring = css("{necklace(1)} .spinning")
+  before = tab.attribute(ring, "transform")
+  wait(1s)
+  tab.click("Spin")
+  stopped = tab.attribute(ring, "transform")
+  wait(1s)
+  expect before != stopped and tab.attribute(ring, "transform") == stopped
+}
+
+test "with reduced motion, the necklaces are up at once and keep still" {
+  tab = open_blank_tab()
+  tab.set_reduced_motion(true)
+  tab.visit("/")
+  tab.click("Lift the necklaces")
+  wait(100ms)
+  expect tab.count(css(".necklace.lifted")) == 5 and not tab.is_checked("Spin")
 }

@@ -1,26 +1,47 @@
 // The whole scene, from the back to the front.
-import ../layout/houses
+import ../layout/houses { House }
 import ../layout/strings
 import ../ledger
 import ../motion
+import ../rules/favor { Favor }
 import ./beads { Beads, Glass }
 import ./facade { Facade, Nameplate }
+import ./necklaces { Necklaces }
 import ./scenery
 
 pub view Picture() {
   live stage = motion.pavement.stage
   live homes = houses.arrange(ledger.street.names, motion.pavement)
 
-  <svg id="picture" viewBox="0 0 {@stage.width} {@stage.height}" role="img" aria-label="The street">
+  <svg
+    id="picture"
+    viewBox="0 0 {@stage.width} {@stage.height}"
+    role="img"
+    aria-label="Houses with strings of beads between their balconies, and necklaces in the sky"
+  >
+    <defs>
+      for house in @homes { <Glass neighbor={house.neighbor}/> }
+    </defs>
     <scenery.Sky stage={@stage} curl={motion.pavement.curl}/>
     for house in @homes { <Facade house={house}/> }
     <scenery.Pavement pavement={motion.pavement}/>
-    for house in @homes { <Glass neighbor={house.neighbor}/> }
-    <g class="strings">
-      for strand in strings.hang(ledger.street.favors, @homes) key strand.favor {
-        <Beads strand={strand}/>
-      }
-    </g>
     for label in houses.labels(@homes, motion.pavement) { <Nameplate label={label}/> }
+    <Strings homes={@homes}/>
+    <Necklaces homes={@homes}/>
   </svg>
+}
+
+view Strings(homes: [House]) {
+  // A necklace that's on its way up draws the strings that it's leaving.
+  live in_flight: List<Favor> = if motion.is_rising {
+    ledger.plan.necklaces[motion.lifted].round
+  } else {
+    []
+  }
+
+  live at_rest = ledger.plan.strings[motion.lifted].filter(each => not @in_flight.has(each))
+
+  <g class="strings">
+    for strand in strings.hang(@at_rest, homes) key strand.favor { <Beads strand={strand}/> }
+  </g>
 }

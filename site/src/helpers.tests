@@ -1,0 +1,31 @@
+import test_tabs { BrowserTab, css, open_blank_tab, wait }
+
+// Opens the page with few frames, which makes waiting for the necklaces cheap.
+pub fn open_street(address: Str = "/", browser: Str = "tab") -> BrowserTab {
+  tab = open_blank_tab(browser: browser)
+  tab.set_frame_rate(5)
+  tab.visit(address)
+  tab
+}
+
+pub fn lift_everything(tab: BrowserTab) {
+  tab.click("Lift the necklaces")
+  wait(11s)
+}
+
+pub fn caption(tab: BrowserTab) -> Text { tab.texts(css(".caption"))[0] }
+
+// Reads a part of the picture back. "ab2 bc1" is two beads from neighbor 0 to 1, and one from 1
+// to 2.
+pub fn beads_in(tab: BrowserTab, part: Str) -> Text {
+  List
+    .filled_by(tab.count(css("{part} .strand")), i => {
+      strand = "{part} .strand:nth-child({i + 1})"
+      favor = tab.attribute(css(strand), "data-favor") else panic("a strand has no favor")
+      letters = favor.split('-').list().map(number => "{Char(number[0] - '0' + 'a')}")
+      "{letters.join("")}{tab.count(css("{strand} .bead"))}"
+    })
+    .join(" ")
+}
+
+pub fn necklace(number: Int) -> Text { ".necklace[data-number='{number}']" }

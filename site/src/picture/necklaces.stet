@@ -1,0 +1,74 @@
+// The necklaces: still to come, on their way up, and spinning in the sky.
+import ../layout/garlands { Garland }
+import ../layout/houses { House }
+import ../layout/sky { Hoop }
+import ../ledger
+import ../motion
+import ../rules/necklace { Necklace }
+import ../words
+import ./beads { Beads }
+import ./colors { hue }
+
+pub view Necklaces(homes: [House]) {
+  live hoops = sky.hoops(ledger.plan.necklaces.size, motion.pavement)
+
+  <radialGradient id="glow">
+    <stop offset="0.3" stop-color="#ffdf9e" stop-opacity="0.02"/>
+    <stop offset="0.68" stop-color="#ffdf9e" stop-opacity="0.16"/>
+    <stop offset="1" stop-color="#ffdf9e" stop-opacity="0"/>
+  </radialGradient>
+  for i, each in ledger.plan.necklaces key i {
+    <g class="necklace" class.lifted={i < motion.lifted} data-number={i + 1}>
+      <Place hoop={@hoops[i]} number={i + 1}/>
+      if i < motion.lifted {
+        <Spinning necklace={each} hoop={@hoops[i]}/>
+      } else if i == motion.lifted and motion.is_rising {
+        <Rising necklace={each} hoop={@hoops[i]} homes={homes}/>
+      }
+    </g>
+  }
+}
+
+view Place(hoop: Hoop, number: Int) {
+  <g transform="translate({hoop.center.svg()}) scale({hoop.radius / 100.0})">
+    <circle class="glow" r="145" fill="url(#glow)"/>
+    <circle class="outline" r="100" pathLength="48"/>
+    <text class="numeral">"{number}"</text>
+  </g>
+}
+
+view Spinning(necklace: Necklace, hoop: Hoop) {
+  live garland = garlands.aloft(necklace, hoop)
+
+  <g
+    class="spinning"
+    transform="rotate({motion.spin.to_degrees().to_fixed(2)} {hoop.center.svg()})"
+  >
+    <Jewels garland={@garland} turned={motion.spin}/>
+  </g>
+}
+
+view Rising(necklace: Necklace, hoop: Hoop, homes: [House]) {
+  live hanging = ledger.plan.strings[motion.lifted]
+  live flight = garlands.rise(necklace, @hanging, homes, hoop, motion.spin, motion.height)
+
+  for strand in @flight.left_behind key strand.favor { <Beads strand={strand}/> }
+  <Jewels garland={@flight.garland} turned={0.0}/>
+}
+
+// Each charm turns back by as much as its necklace has `turned`, so that its letters stay upright.
+view Jewels(garland: Garland, turned: F64) {
+  for strand in garland.strands key strand.favor { <Beads strand={strand}/> }
+  for charm in garland.charms {
+    <g
+      class="charm tinted"
+      style.--hue={hue(charm.neighbor)}
+      transform="translate({charm.middle.svg()}) scale({charm.radius / 20.0})"
+    >
+      <circle r="19"/>
+      <text transform="rotate({(-turned).to_degrees().to_fixed(2)})">
+        {words.initials(ledger.street.name(charm.neighbor))}
+      </text>
+    </g>
+  }
+}

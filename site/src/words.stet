@@ -1,0 +1,39 @@
+// The sentences in which the page tells a street's story.
+import unicode
+import ./rules/lifting { Lifting }
+import ./rules/necklace { Necklace }
+import ./rules/street { Street }
+
+pub fn favors(count: Int) -> Text { count.with_noun("favor", "favors") }
+
+pub fn story(told: Necklace, on: Street) -> Text {
+  helped = told.round.map(favor => on.name(favor.helped)).join(", who helped ")
+  "{on.name(told.round[0].helper)} helped {helped}."
+}
+
+// How things stand once this many necklaces are up.
+pub fn summary(plan: Lifting, lifted: Int) -> Text {
+  (total, hanging) = (plan.strings[0].size, plan.strings[lifted].size)
+  waiting = (plan.necklaces.size - lifted).with_noun("necklace is", "necklaces are")
+  if total == 0 { return "No favors hang here yet. Who helped whom?" }
+  if plan.necklaces.is_empty() {
+    return "{favors(total)} flowed onward. Nothing has come back around yet."
+  }
+
+  if lifted == 0 {
+    return "{favors(total)} hang between the balconies. {waiting} hiding among them."
+  }
+
+  if hanging == 0 { return "All {total} favors came back around." }
+
+  so_far = "{total - hanging} of {total} favors came back around"
+  if lifted < plan.necklaces.size { return "{so_far} so far. {waiting} still hiding." }
+  "{so_far}, and {hanging} flowed onward."
+}
+
+// Two letters for a charm. Mr Li and Mrs Öz get ML and MÖ, since both would otherwise be Mr.
+pub fn initials(name: Str) -> Text {
+  parts = unicode.words(name)
+  if parts.size < 2 { return unicode.first_graphemes(name, 2) }
+  unicode.first_graphemes(parts[0], 1) + unicode.first_graphemes(parts[parts.size - 1], 1)
+}

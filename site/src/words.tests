@@ -1,0 +1,16 @@
+import ./rules/helpers
+
+fn summary_of(shorthand: Str, lifted: Int) -> Text {
+  summary(lifting.lift_all(helpers.favors(shorthand)), lifted)
+}
+
+expect summary_of("", 0) == "No favors hang here yet. Who helped whom?"
+expect summary_of("ab", 0) == "1 favor flowed onward. Nothing has come back around yet."
+
+expect summary_of("ab ba", 0)
+  == "2 favors hang between the balconies. 1 necklace is hiding among them."
+
+expect summary_of("ab bc ca", 1) == "All 3 favors came back around."
+expect summary_of("ab ab ba", 1) == "2 of 3 favors came back around, and 1 flowed onward."
+
+expect ["Ada", "Mrs van Öz", "Q"].map(name => initials(name)) == ["Ad", "MÖ", "Q"]
