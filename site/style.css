@@ -35,3 +35,16 @@ main {
   margin-inline: auto;
   padding: 1rem clamp(0.75rem, 2vw, 2rem) 3rem;
 }
+
+.panel {
+  display: flex;
+  flex-direction: column;
+  gap: 0.75rem;
+  min-width: 0;
+  padding: 1rem;
+  border: 1px solid var(--border);
+  border-radius: 1rem;
+  background: var(--card);
+}
+
+h2 { font-size: 1.3rem; font-weight: 500; letter-spacing: 0; }

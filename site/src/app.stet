@@ -1,7 +1,11 @@
+import widgets/toasts
+import widgets/tooltips
+import ./panels/favor_form { FavorForm }
 import ./panels/theater { Theater }
+import ./panels/undo_buttons { UndoButtons }
 
 view Page() {
-  <main class="dark">
+  <main class="dark" on.keydown={undo_buttons.hear_key(event)}>
     <header>
       <hgroup>
         <h1>"Favors " <em>"Come Back Around"</em></h1>
@@ -9,7 +13,20 @@ view Page() {
           "Hang your street’s good turns as beads, and lift out the ones that came full circle."
         </p>
       </hgroup>
+      <div class="row">
+        <UndoButtons/>
+      </div>
     </header>
-    <Theater/>
+    <div class="workbench">
+      <Theater/>
+      <aside>
+        <section class="panel">
+          <h2>"Hang a favor"</h2>
+          <FavorForm/>
+        </section>
+      </aside>
+    </div>
+    <toasts.ToastList/>
+    <tooltips.Tooltips/>
   </main>
 }

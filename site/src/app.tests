@@ -1,5 +1,5 @@
 import test_tabs { css, open_blank_tab, wait }
-import ./helpers { beads_in, caption, lift_everything, necklace, open_street }
+import ./helpers { bead_count, beads_in, caption, lift_everything, names, necklace, open_street }
 
 with test_tabs
 
@@ -7,7 +7,7 @@ const lantern_lane = "ab5 bc3 bd3 ca3 cd3 ce2 de6 di3 ed4 ef5 fg4 fh3 ga2 gh4 hc
 
 test "each favor hangs as one bead, on the string between its two neighbors" {
   tab = open_street()
-  expect tab.texts(css(".name")).join(" ") == "Ada Ben Cleo Dev Elif Femi Greta Hugo Ines"
+  expect names(tab) == "Ada Ben Cleo Dev Elif Femi Greta Hugo Ines"
   expect beads_in(tab, ".strings") == lantern_lane
   expect caption(tab) == "62 favors hang between the balconies. 5 necklaces are hiding among them."
 }
@@ -28,7 +28,7 @@ test "the necklaces rise shortest first, and the rest stay on their strings" {
 test "every frame has all 62 beads, even if the street curls and the lifting is called off" {
   tab = open_street()
   always(
-    () => tab.count(css(".bead")) == 62,
+    () => bead_count(tab) == 62,
     () => {
       tab.click("Lift the necklaces")
       wait(3s)

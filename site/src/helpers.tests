@@ -29,3 +29,13 @@ pub fn beads_in(tab: BrowserTab, part: Str) -> Text {
 }
 
 pub fn necklace(number: Int) -> Text { ".necklace[data-number='{number}']" }
+
+pub fn hang(tab: BrowserTab, giver: Str, receiver: Str, times: Str = "1") {
+  tab.type("Who helped?", giver)
+  tab.type("Helped whom?", receiver)
+  tab.type("How many times?", times)
+  tab.click("Hang it up")
+}
+
+pub fn names(tab: BrowserTab) -> Text { tab.texts(css(".name")).join(" ") }
+pub fn bead_count(tab: BrowserTab) -> Int { tab.count(css(".bead")) }

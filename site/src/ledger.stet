@@ -1,7 +1,38 @@
-// The street that's on show.
+// The street, which is saved in the browser. Every change goes through here, and can be undone.
+import storage
+import extra/undo { History }
 import ./examples { Example }
+import ./rules/favor { Favor }
 import ./rules/lifting { lift_all }
+import ./rules/street { Street, Times }
 
-pub var street = Example.lantern_lane.street()
+var history = History<Street>.new(max_steps: 200)
 
+// Undoing after another tab has saved would erase that tab's work.
+live saved =
+  storage.slot("street", Example.lantern_lane.street(), on.outside_change: @history.clear())
+
+pub live street = @saved.value
 pub live plan = lift_all(@street.favors)
+pub live can_undo = @history.can_undo()
+pub live can_redo = @history.can_redo()
+
+pub fn record(helper: Str, helped: Str, times: Times) -> Favor {
+  change(it => it.record(helper, helped, times))
+}
+
+pub fn step_back() {
+  var restored = copy @street
+  if @history.undo(edit restored) { @saved.set(restored) }
+}
+
+pub fn step_forward() {
+  var restored = copy @street
+  if @history.redo(edit restored) { @saved.set(restored) }
+}
+
+fn change<R: Owned, E>(make_change: pure fn(edit Street) -> R fails E) -> R fails E {
+  (before, outcome) = @saved.change(it => (copy it, make_change(edit it)))
+  if before != @street { @history.record(before) }
+  outcome
+}

@@ -1,5 +1,6 @@
 // The sentences in which the page tells a street's story.
 import unicode
+import ./rules/favor { Favor }
 import ./rules/lifting { Lifting }
 import ./rules/necklace { Necklace }
 import ./rules/street { Street }
@@ -36,4 +37,16 @@ pub fn initials(name: Str) -> Text {
   parts = unicode.words(name)
   if parts.size < 2 { return unicode.first_graphemes(name, 2) }
   unicode.first_graphemes(parts[0], 1) + unicode.first_graphemes(parts[parts.size - 1], 1)
+}
+
+pub fn times(count: Int) -> Text {
+  match count {
+    1 => "once"
+    2 => "twice"
+    else => "{count} times"
+  }
+}
+
+pub fn deed(done: Favor, on: Street) -> Text {
+  "{on.name(done.helper)} helped {on.name(done.helped)}"
 }

@@ -1,0 +1,38 @@
+import test_tabs { wait }
+import ./helpers { bead_count, hang, names, open_street }
+
+with test_tabs
+
+test "a favor can be undone and redone, by button or by key" {
+  tab = open_street()
+  expect tab.is_disabled("Undo")
+  hang(tab, "Ada", "Jun", times: "4")
+  tab.click("Undo")
+  expect bead_count(tab) == 62 and names(tab).ends_with("Ines")
+  tab.click("Redo")
+  expect bead_count(tab) == 66
+  tab.press_in("Undo", "ctrl+z")
+  expect bead_count(tab) == 62
+  tab.press_in("Redo", "ctrl+shift+z")
+  expect bead_count(tab) == 66
+}
+
+test "two tabs add to one street, and neither can undo the other's work" {
+  (first, second) = (open_street(), open_street())
+  first.click("Lift the necklaces")
+  wait(3s)
+  hang(first, "Ada", "Jun", times: "2")
+  hang(second, "Ben", "Ada", times: "5")
+  wait(1s)
+  expect bead_count(first) == 69 and bead_count(second) == 69
+  expect first.is_disabled("Undo")
+  second.click("Undo")
+  expect bead_count(first) == 64
+}
+
+test "a damaged save gives way to the example" {
+  tab = open_street()
+  tab.store(:local, "street", `{"names":[],"favors":[{"helper":0,"helped":1}]}`)
+  tab.reload()
+  expect bead_count(tab) == 62
+}

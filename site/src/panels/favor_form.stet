@@ -1,0 +1,69 @@
+// Where someone enters who helped whom, and how many times.
+import icons { Icon }
+import unicode
+import widgets/combobox { Combobox }
+import widgets/toasts
+import ../ledger
+import ../rules/street { Times, max_favors }
+import ../words
+
+pub view FavorForm() {
+  var giver = ""
+  var receiver = ""
+  var count = "1"
+  var problem = ""
+
+  fn submit() {
+    @problem = hang(@giver, @receiver, @count) else ""
+    if not @problem.is_empty() { return }
+    (@giver, @receiver, @count) = ("", "", "1")
+    Window.focus("helper")
+  }
+
+  <form aria-label="Hang a favor" on.submit={submit()} on.input={@problem = ""}>
+    <div class="pair">
+      <NameField id="helper" label="Who helped?" name={edit @giver}/>
+      <NameField id="helped" label="Helped whom?" name={edit @receiver}/>
+    </div>
+    <div class="pair">
+      <label>
+        "How many times?" <input inputmode="numeric" autocomplete="off" value={edit @count}/>
+      </label>
+      <button><Icon name={icons.plus}/>"Hang it up"</button>
+    </div>
+    if not @problem.is_empty() { <p class="danger" role="alert">{@problem}</p> }
+  </form>
+}
+
+// Returns what's wrong with the form, if anything is.
+fn hang(giver: Str, receiver: Str, count: Str) -> Text? {
+  if giver.is_blank() { return "Say who helped." }
+  if receiver.is_blank() { return "Say whom they helped." }
+  times = Times.of(count.trim().to_int() else 0) else return "Give a number from 1 to {max_favors}."
+  favor = ledger.record(giver, receiver, times) catch refusal { return refusal.message }
+
+  toasts.show("{words.deed(favor, ledger.street)} {words.times(times)}.", kind: :success)
+  none
+}
+
+// It suggests the neighbors who already live here, and takes any other name too.
+view NameField(id: HtmlName, label: Str, edit name: Text) {
+  live typed = unicode.name_key(@name)
+  live matches =
+    ledger.street.names.values().filter(known => unicode.name_key(known).contains(@typed))
+
+  <div class="field">
+    <label for={id}>{label}</label>
+    <Combobox
+      id={id}
+      placeholder="Any name"
+      text={@name}
+      options={@matches}
+      no_options=""
+      on.input={@name = value}
+      on.pick={@name = value}
+    >
+      view row(known) { {known} }
+    </Combobox>
+  </div>
+}

@@ -1,0 +1,55 @@
+import test_tabs { css, role, wait }
+import ../helpers { bead_count, beads_in, caption, lift_everything, names, necklace, open_street }
+
+with test_tabs
+
+test "a favor to a newcomer gives them a house, and is still there after a reload" {
+  tab = open_street()
+  helpers.hang(tab, " ines", "Jun", times: "3")
+  expect tab.is_visible("Ines helped Jun 3 times.")
+  expect tab.is_focused("Who helped?") and tab.value("How many times?") == "1"
+  tab.reload()
+  expect names(tab).ends_with("Hugo Ines Jun")
+  expect beads_in(tab, ".strings").ends_with("ig4 ij3")
+}
+
+test "a mistake is explained, changes nothing and keeps what was typed" {
+  (giver, receiver, times, message) = each(
+    ("", "Jun", "1", "Say who helped."),
+    ("Jun", " ", "1", "Say whom they helped."),
+    ("Jun", "JUN", "1", "A favor takes two different neighbors."),
+    ("Jun", "Ada", "0", "Give a number from 1 to 999."),
+    ("Jun", "Ada", "1.5", "Give a number from 1 to 999."),
+    ("Jun", "Ada", "938", "The street has room for 999 favors."),
+  )
+  tab = open_street()
+  helpers.hang(tab, giver, receiver, times: times)
+  expect tab.texts(css("form [role=alert]")) == [message]
+  expect tab.value("Who helped?") == giver
+  expect bead_count(tab) == 62 and names(tab).ends_with("Ines")
+}
+
+test "pressing the button twice hangs the favor once" {
+  tab = open_street()
+  helpers.hang(tab, "Ada", "Ben")
+  tab.click("Hang it up")
+  expect bead_count(tab) == 63
+}
+
+test "a neighbor's name can be picked from a few letters" {
+  tab = open_street()
+  tab.type("Who helped?", "G")
+  expect tab.texts(role(:option)) == ["Greta", "Hugo"]
+  tab.click(role(:option, "Hugo"))
+  expect tab.value("Who helped?") == "Hugo"
+}
+
+test "once all are up, a favor that closes a loop rises too, in its place by length" {
+  tab = open_street()
+  lift_everything(tab)
+  helpers.hang(tab, "Ines", "Dev", times: "2")
+  expect tab.count(css(".necklace.lifted")) == 1
+  always(() => bead_count(tab) == 64, () => wait(11s))
+  expect beads_in(tab, necklace(2)) == "di2 id2"
+  expect caption(tab) == "53 of 64 favors came back around, and 11 flowed onward."
+}
