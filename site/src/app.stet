@@ -1,5 +1,6 @@
 import widgets/toasts
 import widgets/tooltips
+import ./panels/books { Books }
 import ./panels/favor_form { FavorForm }
 import ./panels/theater { Theater }
 import ./panels/undo_buttons { UndoButtons }
@@ -25,6 +26,7 @@ view Page() {
           <FavorForm/>
         </section>
       </aside>
+      <Books/>
     </div>
     <toasts.ToastList/>
     <tooltips.Tooltips/>

@@ -2,7 +2,7 @@
 import storage
 import extra/undo { History }
 import ./examples { Example }
-import ./rules/favor { Favor }
+import ./rules/favor { Favor, Neighbor }
 import ./rules/lifting { lift_all }
 import ./rules/street { Street, Times }
 
@@ -20,6 +20,11 @@ pub live can_redo = @history.can_redo()
 pub fn record(helper: Str, helped: Str, times: Times) -> Favor {
   change(it => it.record(helper, helped, times))
 }
+
+pub fn take_back(done: Favor) { change(it => it.take_back(done)) }
+pub fn cut_string(done: Favor) { change(it => it.cut_string(done)) }
+pub fn rename(neighbor: Neighbor, name: Str) { change(it => it.rename(neighbor, name)) }
+pub fn move_out(neighbor: Neighbor) { change(it => it.move_out(neighbor)) }
 
 pub fn step_back() {
   var restored = copy @street

@@ -50,3 +50,7 @@ pub fn times(count: Int) -> Text {
 pub fn deed(done: Favor, on: Street) -> Text {
   "{on.name(done.helper)} helped {on.name(done.helped)}"
 }
+
+pub fn signed(number: Int) -> Text {
+  if number > 0 { "+{number}" } else if number < 0 { "−{-number}" } else { "0" }
+}

@@ -39,7 +39,7 @@ test "pressing the button twice hangs the favor once" {
 test "a neighbor's name can be picked from a few letters" {
   tab = open_street()
   tab.type("Who helped?", "G")
-  expect tab.texts(role(:option)) == ["Greta", "Hugo"]
+  expect tab.texts(css("[role=listbox] [role=option]")) == ["Greta", "Hugo"]
   tab.click(role(:option, "Hugo"))
   expect tab.value("Who helped?") == "Hugo"
 }

@@ -1,4 +1,5 @@
 // What a favor is, and what it means for favors to come full circle.
+import fields
 import json { Json }
 
 // The picture has room for this many houses, and a color for each.
@@ -11,6 +12,7 @@ pub type Neighbor = Int where 0 <= it < max_neighbors
 pub data Favor { helper: Neighbor, helped: Neighbor }
 pub Favor is Ordered
 pub Favor is Json
+pub Favor is fields.Fields
 
 pub fn Favor.involves(self, neighbor: Neighbor) -> Bool {
   @helper == neighbor or @helped == neighbor

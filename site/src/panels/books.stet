@@ -1,0 +1,31 @@
+// The two tables under the picture.
+import widgets/tabs
+import ./favors_table { FavorsTable }
+import ./neighbors_table { NeighborsTable }
+
+table Book  | title: Str {
+  favors    | "Who helped whom"
+  neighbors | "Given and received"
+}
+
+pub view Books() {
+  var open = Book.favors
+
+  <section class="panel books">
+    <tabs.Tabs
+      id="books"
+      aria-label="Tables"
+      items={Book.all}
+      selected={@open}
+      on.select={@open = value}
+    >
+      view label(book) { {book.title} }
+    </tabs.Tabs>
+    <tabs.Panel id="books" class="stack">
+      match @open {
+        :favors => <FavorsTable/>
+        :neighbors => <NeighborsTable/>
+      }
+    </tabs.Panel>
+  </section>
+}

@@ -1,0 +1,81 @@
+import test_tabs { BrowserTab, css, role }
+import ../helpers { bead_count, beads_in, lift_everything, names, open_street }
+
+with test_tabs
+
+fn column(tab: BrowserTab, number: Int) -> Text {
+  tab.texts(css("tbody tr > :nth-child({number})")).join(" ")
+}
+
+fn open_menu_of(name: Str) -> BrowserTab {
+  tab = open_street()
+  tab.click(role(:tab, "Given and received"))
+  tab.click("Change {name}")
+  tab
+}
+
+test "the favors' table says where every bead is" {
+  tab = open_street()
+  expect column(tab, 5) == column(tab, 3)
+  lift_everything(tab)
+  expect column(tab, 1)
+    == "Ada Ben Ben Cleo Cleo Cleo Dev Dev Elif Elif Femi Femi Greta Greta Hugo Hugo Ines"
+  expect column(tab, 2)
+    == "Ben Cleo Dev Ada Dev Elif Elif Ines Dev Femi Greta Hugo Ada Hugo Cleo Ines Greta"
+  expect column(tab, 3) == "5 3 3 3 3 2 6 3 4 5 4 3 2 4 2 6 4"
+  expect column(tab, 4) == "5 3 2 3 0 2 6 0 4 4 2 2 2 4 2 4 4"
+  expect column(tab, 5) == "0 0 1 0 3 0 0 3 0 1 2 1 0 0 0 2 0"
+}
+
+test "lifting changes what's on the strings, but nobody's given minus received" {
+  tab = open_street()
+  tab.click(role(:tab, "Given and received"))
+  balances = "0 +1 +3 −1 +1 +2 −2 +1 −5"
+  expect column(tab, 6) == balances
+  lift_everything(tab)
+  expect column(tab, 1) == "Ada Ben Cleo Dev Elif Femi Greta Hugo Ines"
+  expect column(tab, 2) == "5 6 8 9 9 7 6 8 4"
+  expect column(tab, 3) == "5 5 5 10 8 5 8 7 9"
+  expect column(tab, 4) == "0 1 3 3 1 3 0 2 0"
+  expect column(tab, 5) == "0 0 0 4 0 1 2 1 5"
+  expect column(tab, 6) == balances
+}
+
+test "a row's buttons change its string and no other" {
+  tab = open_street()
+  tab.click("One more from Ada to Ben")
+  tab.click("One fewer from Ben to Cleo")
+  tab.click("Remove all from Ben to Dev")
+  expect tab.is_visible("Removed 3 favors from Ben to Dev.")
+  expect beads_in(tab, ".strings").starts_with("ab6 bc2 ca3") and bead_count(tab) == 59
+}
+
+test "a neighbor who's removed takes their favors, and Undo brings it all back" {
+  tab = open_menu_of("Dev")
+  tab.click("Remove, with their favors")
+  expect tab.is_visible("Removed Dev, and 19 favors.")
+  expect names(tab) == "Ada Ben Cleo Elif Femi Greta Hugo Ines" and bead_count(tab) == 43
+  tab.click("Undo")
+  expect names(tab).starts_with("Ada Ben Cleo Dev") and bead_count(tab) == 62
+}
+
+test "a neighbor can be renamed, but not to another's name" {
+  tab = open_menu_of("Ben")
+  tab.click("Rename")
+  tab.type("New name", "ada")
+  tab.click("Save")
+  expect tab.is_visible("Another neighbor has that name.")
+  tab.type("New name", "Benny")
+  tab.click("Save")
+  expect names(tab).starts_with("Ada Benny Cleo") and bead_count(tab) == 62
+  tab.click("Undo")
+  expect not tab.is_visible("New name")
+}
+
+test "a renaming is dropped if another tab removes that neighbor" {
+  tab = open_menu_of("Ben")
+  tab.click("Rename")
+  expect tab.is_visible("New name")
+  open_menu_of("Ben").click("Remove, with their favors")
+  expect not tab.is_visible("New name")
+}

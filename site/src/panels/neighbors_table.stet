@@ -1,0 +1,78 @@
+// What each neighbor gave and received, in all and on the strings that still hang.
+import fields
+import icons { Icon }
+import extra/data_table { column }
+import widgets/menus { Menu, MenuItem }
+import widgets/toasts
+import ../ledger
+import ../motion
+import ../rules/favor { Neighbor }
+import ../rules/figures { Standing }
+import ../words
+import ./name_tag { NameTag }
+import ./rename_dialog { RenameDialog }
+
+data Row { neighbor: Neighbor, name: Text, standing: Standing, balance: Int }
+Row is fields.Fields
+
+pub view NeighborsTable() {
+  var renaming: Row? = none
+
+  live rows = ledger.street.names.map((neighbor, name) => {
+    standing = figures.standing(ledger.plan, motion.lifted, neighbor)
+    Row { neighbor, name, standing, balance: standing.gave_hanging - standing.received_hanging }
+  })
+
+  live columns = [
+    column("name", "Neighbor"),
+    column("standing.gave", "Gave"),
+    column("standing.received", "Received"),
+    column("standing.gave_hanging", "Gave, on strings"),
+    column("standing.received_hanging", "Received, on strings"),
+    column("balance", "Gave − received"),
+    data_table.actions_column("Change"),
+  ]
+  live listing = data_table.table(@rows, row => "{row.neighbor}", @columns)
+
+  // Another tab may remove or replace the neighbor who's being renamed.
+  task drop_renaming {
+    restart on ledger.street.names
+
+    @renaming = none
+  }
+
+  <p class="muted">
+    "A necklace lifts as many favors that someone gave as they received, so the last column never moves."
+  </p>
+  <data_table.Table
+    table={@listing}
+    label="Neighbors"
+    empty="Neighbors move in with their first favor."
+  >
+    view cell(row, field) {
+      match field {
+        "name" => <NameTag neighbor={row.neighbor} name={row.name}/>
+        "balance" => <strong class="balance">{words.signed(row.balance)}</strong>
+        "actions" => <Changes row={row} on.rename={@renaming = row}/>
+        else => "{@listing.cell_text(row, field)}"
+      }
+    }
+  </data_table.Table>
+
+  if @renaming is some(row) {
+    <RenameDialog neighbor={row.neighbor} name={row.name} on.close={@renaming = none}/>
+  }
+}
+
+view Changes(row: Row, on.rename) {
+  <Menu class="ghost icon small" aria-label="Change {row.name}">
+    view label() { <Icon name={icons.ellipsis}/> }
+    <MenuItem on.click={on.rename()}>"Rename"</MenuItem>
+    <MenuItem on.click={move_out(row)}>"Remove, with their favors"</MenuItem>
+  </Menu>
+}
+
+fn move_out(row: Row) {
+  toasts.show("Removed {row.name}, and {words.favors(row.standing.gave + row.standing.received)}.")
+  ledger.move_out(row.neighbor)
+}
