@@ -37,6 +37,7 @@ main {
 }
 
 .panel {
+  --background: var(--card);
   display: flex;
   flex-direction: column;
   gap: 0.75rem;
@@ -47,4 +48,8 @@ main {
   background: var(--card);
 }
 
-h2 { font-size: 1.3rem; font-weight: 500; letter-spacing: 0; }
+h2 { font: 500 1.4rem / 1.2 var(--font-heading); letter-spacing: 0; }
+
+/* Whatever the spotlight leaves out. */
+.strand, .necklace { transition: opacity 0.3s; }
+.dimmed { opacity: 0.16; }

@@ -2,6 +2,7 @@ import widgets/toasts
 import widgets/tooltips
 import ./panels/books { Books }
 import ./panels/favor_form { FavorForm }
+import ./panels/necklace_list { NecklaceList }
 import ./panels/theater { Theater }
 import ./panels/undo_buttons { UndoButtons }
 
@@ -25,6 +26,7 @@ view Page() {
           <h2>"Hang a favor"</h2>
           <FavorForm/>
         </section>
+        <NecklaceList/>
       </aside>
       <Books/>
     </div>

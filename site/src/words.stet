@@ -1,6 +1,7 @@
 // The sentences in which the page tells a street's story.
 import unicode
 import ./rules/favor { Favor }
+import ./rules/figures { Standing }
 import ./rules/lifting { Lifting }
 import ./rules/necklace { Necklace }
 import ./rules/street { Street }
@@ -53,4 +54,10 @@ pub fn deed(done: Favor, on: Street) -> Text {
 
 pub fn signed(number: Int) -> Text {
   if number > 0 { "+{number}" } else if number < 0 { "−{-number}" } else { "0" }
+}
+
+pub fn portrait(name: Str, standing: Standing) -> Text {
+  returned = standing.gave - standing.gave_hanging
+  opening = "{name} gave {favors(standing.gave)} and received {standing.received}."
+  if returned == 0 { opening } else { "{opening} Of those given, {returned} came back around." }
 }

@@ -8,6 +8,7 @@ import ../ledger
 import ../motion
 import ../rules/favor { Neighbor }
 import ../rules/figures { Standing }
+import ../spotlight
 import ../words
 import ./name_tag { NameTag }
 import ./rename_dialog { RenameDialog }
@@ -67,6 +68,9 @@ pub view NeighborsTable() {
 view Changes(row: Row, on.rename) {
   <Menu class="ghost icon small" aria-label="Change {row.name}">
     view label() { <Icon name={icons.ellipsis}/> }
+    <MenuItem on.click={spotlight.bring_into_view(:neighbor(row.neighbor))}>
+      "Show in the picture"
+    </MenuItem>
     <MenuItem on.click={on.rename()}>"Rename"</MenuItem>
     <MenuItem on.click={move_out(row)}>"Remove, with their favors"</MenuItem>
   </Menu>

@@ -4,6 +4,8 @@ import extra/zoomable { Zoomable }
 import ../ledger
 import ../motion
 import ../picture/picture { Picture }
+import ../rules/figures
+import ../spotlight
 import ../words
 
 pub view Theater() {
@@ -12,7 +14,12 @@ pub view Theater() {
     <Zoomable label="Picture of the street"><Picture/></Zoomable>
     <p class="caption" role="status">{caption()}</p>
     <p class="key">
-      "Each bead is one favor. It wears its helper’s color, and points at whoever they helped."
+      if spotlight.subject == :everyone {
+        "A bead is one favor, in its helper’s color, pointing at whoever they helped. "
+        "Pick a house or a necklace to follow it."
+      } else {
+        <button class="link" on.click={spotlight.clear()}>"Show everyone"</button>
+      }
     </p>
   </section>
 }
@@ -69,9 +76,12 @@ view Controls() {
 }
 
 fn caption() -> Text {
-  if motion.is_rising {
-    return words.story(ledger.plan.necklaces[motion.lifted], ledger.street)
+  match spotlight.subject {
+    :neighbor(who) =>
+      words.portrait(ledger.street.name(who), figures.standing(ledger.plan, motion.lifted, who))
+    :necklace(index) => words.story(ledger.plan.necklaces[index], ledger.street)
+    :everyone if motion.is_rising =>
+      words.story(ledger.plan.necklaces[motion.lifted], ledger.street)
+    :everyone => words.summary(ledger.plan, motion.lifted)
   }
-
-  words.summary(ledger.plan, motion.lifted)
 }

@@ -1,7 +1,8 @@
 // Glass beads on a thread. A bead has its helper's color, and points at the neighbor they helped.
+import ../layout/houses { House }
 import ../layout/point { path_through }
 import ../layout/strings { Strand }
-import ../rules/favor { Neighbor }
+import ../rules/favor { Favor, Neighbor }
 import ./colors { hue }
 
 const drop = "M 1.55 0 Q 1 0.62 0.5 0.866 A 1 1 0 1 1 0.5 -0.866 Q 1 -0.62 1.55 0 Z"
@@ -33,4 +34,15 @@ pub view Beads(strand: Strand, ...g) {
       }
     </g>
   </g>
+}
+
+// Marks where a necklace hung before it was lifted.
+pub view Trail(round: [Favor], homes: [House]) {
+  for step in round key step.helper {
+    <path
+      class="trail tinted"
+      style.--hue={hue(step.helper)}
+      d={path_through(strings.drape(step, homes).cord.points)}
+    />
+  }
 }

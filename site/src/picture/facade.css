@@ -1,3 +1,16 @@
+.house { cursor: pointer; }
+.house :is(rect, path, circle) { transition: fill 0.3s; }
+
+.asleep {
+  --wall: #27234a;
+  --trim: #322d59;
+  --shade: #1f1b3e;
+  --lamplight: #3b3566;
+}
+
+.asleep .coat { fill: var(--ink); }
+.house:hover .wall { fill: color-mix(in oklab, var(--wall), var(--trim)); }
+
 .wall { fill: var(--wall); }
 .roof, .door { fill: var(--shade); }
 .trim { fill: var(--trim); }

@@ -9,11 +9,13 @@ const roofs: List<Text> = [
   "M -58 0 Q -28 -2 -25 -20 Q -20 -38 0 -38 Q 20 -38 25 -20 Q 28 -2 58 0 Z",
 ]
 
-pub view Facade(house: House, ...g) {
+pub view Facade(house: House, is_lit: Bool, ...g) {
   live top = house.top_floor()
 
   <g
     class="house tinted"
+    class.asleep={not is_lit}
+    data-neighbor={house.neighbor}
     style.--hue={hue(house.neighbor)}
     transform="translate({house.doorstep.svg()}) rotate({house.lean.to_degrees()}) scale({house.scale})"
     ...

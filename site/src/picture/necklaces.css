@@ -5,6 +5,7 @@ text {
   text-rendering: geometricPrecision;
 }
 
+.necklace { cursor: pointer; }
 .glow, .outline, .numeral { transition: fill-opacity 0.8s, stroke-opacity 0.4s; }
 .glow { fill-opacity: 0; pointer-events: none; }
 .numeral { fill: var(--lamplight); fill-opacity: 0.3; font-size: 44px; font-style: italic; }

@@ -5,6 +5,7 @@ import ../layout/sky { Hoop }
 import ../ledger
 import ../motion
 import ../rules/necklace { Necklace }
+import ../spotlight
 import ../words
 import ./beads { Beads }
 import ./colors { hue }
@@ -18,7 +19,13 @@ pub view Necklaces(homes: [House]) {
     <stop offset="1" stop-color="#ffdf9e" stop-opacity="0"/>
   </radialGradient>
   for i, each in ledger.plan.necklaces key i {
-    <g class="necklace" class.lifted={i < motion.lifted} data-number={i + 1}>
+    <g
+      class="necklace"
+      class.lifted={i < motion.lifted}
+      class.dimmed={not spotlight.lights_necklace(i)}
+      data-number={i + 1}
+      on.click={spotlight.toggle(:necklace(i))}
+    >
       <Place hoop={@hoops[i]} number={i + 1}/>
       if i < motion.lifted {
         <Spinning necklace={each} hoop={@hoops[i]}/>

@@ -4,7 +4,8 @@ import ../layout/strings
 import ../ledger
 import ../motion
 import ../rules/favor { Favor }
-import ./beads { Beads, Glass }
+import ../spotlight
+import ./beads { Beads, Glass, Trail }
 import ./facade { Facade, Nameplate }
 import ./necklaces { Necklaces }
 import ./scenery
@@ -22,11 +23,20 @@ pub view Picture() {
     <defs>
       for house in @homes { <Glass neighbor={house.neighbor}/> }
     </defs>
-    <scenery.Sky stage={@stage} curl={motion.pavement.curl}/>
-    for house in @homes { <Facade house={house}/> }
+    <g on.click={spotlight.clear()}><scenery.Sky stage={@stage} curl={motion.pavement.curl}/></g>
+    for house in @homes {
+      <Facade
+        house={house}
+        is_lit={spotlight.lights_house(house.neighbor)}
+        on.click={spotlight.toggle(:neighbor(house.neighbor))}
+      />
+    }
     <scenery.Pavement pavement={motion.pavement}/>
     for label in houses.labels(@homes, motion.pavement) { <Nameplate label={label}/> }
     <Strings homes={@homes}/>
+    if spotlight.subject is :necklace(index) and index < motion.lifted {
+      <Trail round={ledger.plan.necklaces[index].round} homes={@homes}/>
+    }
     <Necklaces homes={@homes}/>
   </svg>
 }
@@ -42,6 +52,8 @@ view Strings(homes: [House]) {
   live at_rest = ledger.plan.strings[motion.lifted].filter(each => not @in_flight.has(each))
 
   <g class="strings">
-    for strand in strings.hang(@at_rest, homes) key strand.favor { <Beads strand={strand}/> }
+    for strand in strings.hang(@at_rest, homes) key strand.favor {
+      <Beads strand={strand} class.dimmed={not spotlight.lights_string(strand.favor)}/>
+    }
   </g>
 }
