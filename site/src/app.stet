@@ -1,10 +1,13 @@
+import widgets/dialog
 import widgets/toasts
 import widgets/tooltips
 import ./panels/books { Books }
 import ./panels/favor_form { FavorForm }
+import ./panels/list_dialog { ListButton }
 import ./panels/necklace_list { NecklaceList }
 import ./panels/theater { Theater }
-import ./panels/undo_buttons { UndoButtons }
+import ./panels/toolbar { Toolbar }
+import ./panels/undo_buttons
 
 view Page() {
   <main class="dark" on.keydown={undo_buttons.hear_key(event)}>
@@ -15,9 +18,7 @@ view Page() {
           "Hang your street’s good turns as beads, and lift out the ones that came full circle."
         </p>
       </hgroup>
-      <div class="row">
-        <UndoButtons/>
-      </div>
+      <Toolbar/>
     </header>
     <div class="workbench">
       <Theater/>
@@ -25,11 +26,13 @@ view Page() {
         <section class="panel">
           <h2>"Hang a favor"</h2>
           <FavorForm/>
+          <ListButton/>
         </section>
         <NecklaceList/>
       </aside>
       <Books/>
     </div>
+    <dialog.ConfirmDialog/>
     <toasts.ToastList/>
     <tooltips.Tooltips/>
   </main>

@@ -4,6 +4,8 @@ import ./rules/street { Street }
 
 pub table Example | title: Str     | list: Str {
   lantern_lane    | "Lantern Lane" | lantern_lane
+  plum_court      | "Plum Court"   | plum_court
+  harbor_row      | "Harbor Row"   | harbor_row
 }
 
 pub fn Example.street(self) -> Street {
@@ -30,4 +32,38 @@ const lantern_lane = """
   Dev, Ines, 3
   """
 
-expect Example.lantern_lane.street().favors.size == 62
+const plum_court = """
+  Mina, Otto, 7
+  Otto, Priya, 5
+  Priya, Mina, 5
+  """
+
+const harbor_row = """
+  Amir, Bea, 4
+  Bea, Amir, 2
+  Bea, Chen, 5
+  Chen, Dara, 3
+  Dara, Bea, 3
+  Chen, Eli, 2
+  Eli, Fay, 4
+  Fay, Gus, 6
+  Gus, Fay, 3
+  Gus, Hana, 4
+  Hana, Eli, 2
+  Hana, Ivo, 3
+  Ivo, Joy, 3
+  Joy, Kofi, 5
+  Kofi, Lena, 3
+  Lena, Joy, 3
+  Kofi, Max, 2
+  Max, Noor, 5
+  Noor, Max, 3
+  Noor, Ivo, 1
+  Noor, Amir, 1
+  Dara, Gus, 3
+  Lena, Fay, 2
+  Eli, Kofi, 2
+  Ivo, Chen, 1
+  """
+
+expect Example.all.map(example => example.street().names.size) == [9, 3, 14]

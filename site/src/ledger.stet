@@ -3,6 +3,7 @@ import storage
 import extra/undo { History }
 import ./examples { Example }
 import ./rules/favor { Favor, Neighbor }
+import ./rules/favor_list
 import ./rules/lifting { lift_all }
 import ./rules/street { Street, Times }
 
@@ -21,6 +22,16 @@ pub fn record(helper: Str, helped: Str, times: Times) -> Favor {
   change(it => it.record(helper, helped, times))
 }
 
+// Returns how many favors the list had. If it has a bad line, none of them are added.
+pub fn record_list(list: Str) -> Int {
+  change(it => {
+    before = it.favors.size
+    it = favor_list.add_to(copy it, list)
+    it.favors.size - before
+  })
+}
+
+pub fn replace_with(other: Street) { change(it => it = other) }
 pub fn take_back(done: Favor) { change(it => it.take_back(done)) }
 pub fn cut_string(done: Favor) { change(it => it.cut_string(done)) }
 pub fn rename(neighbor: Neighbor, name: Str) { change(it => it.rename(neighbor, name)) }

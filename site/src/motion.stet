@@ -39,6 +39,8 @@ pub fn lift(count: Int) {
   @wanted = if count > 0 and count == @loops.size { every_necklace } else { count }
 }
 
+pub fn hang_all_at_once() { (@wanted, @progress) = (0, 0.0) }
+
 task hoist {
   restart on @goal, @loops
 

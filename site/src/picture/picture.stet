@@ -3,7 +3,7 @@ import ../layout/houses { House }
 import ../layout/strings
 import ../ledger
 import ../motion
-import ../rules/favor { Favor }
+import ../rules/favor { Favor, Neighbor }
 import ../spotlight
 import ./beads { Beads, Glass, Trail }
 import ./facade { Facade, Nameplate }
@@ -31,6 +31,7 @@ pub view Picture() {
         on.click={spotlight.toggle(:neighbor(house.neighbor))}
       />
     }
+    if @homes.is_empty() { <VacantHouses/> }
     <scenery.Pavement pavement={motion.pavement}/>
     for label in houses.labels(@homes, motion.pavement) { <Nameplate label={label}/> }
     <Strings homes={@homes}/>
@@ -39,6 +40,17 @@ pub view Picture() {
     }
     <Necklaces homes={@homes}/>
   </svg>
+}
+
+// A street where nobody lives yet has a few houses with their lights off.
+view VacantHouses() {
+  live nameless = Map.of([0, 1, 2, 3, 4], number => (Neighbor(number), Text("")))
+
+  <g pointer-events="none">
+    for house in houses.arrange(@nameless, motion.pavement) {
+      <Facade house={house} is_lit={false}/>
+    }
+  </g>
 }
 
 view Strings(homes: [House]) {

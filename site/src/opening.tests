@@ -1,0 +1,50 @@
+import test_tabs { css }
+import ./helpers {
+  bead_count, beads_in, caption, hang, lift_everything, names, necklace, open_street,
+}
+
+with test_tabs
+
+test "someone starts their own street, and closes its first loop" {
+  tab = open_street()
+  lift_everything(tab)
+  tab.click("New street")
+  expect caption(tab) == "No favors hang here yet. Who helped whom?"
+  expect tab.is_focused("Who helped?")
+  hang(tab, "Uma", "Vic", times: "3")
+  hang(tab, "Vic", "Wen", times: "2")
+  expect tab.is_disabled("Lift the necklaces")
+  hang(tab, "Wen", "Uma", times: "2")
+  lift_everything(tab)
+  expect beads_in(tab, necklace(1)) == "ab2 bc2 ca2" and beads_in(tab, ".strings") == "ab1"
+}
+
+test "an example only replaces someone's own street if they agree, and that can be undone" {
+  tab = open_street()
+  hang(tab, "Ada", "Jun")
+  for (answer, beads) in [("Keep mine", 63), ("Replace it", 17)] {
+    tab.click("Examples")
+    tab.click("Plum Court")
+    tab.click(answer)
+    expect bead_count(tab) == beads
+  }
+
+  tab.click("Undo")
+  expect bead_count(tab) == 63
+}
+
+test "a pasted list is hung whole or not at all, and outlasts its dialog" {
+  tab = open_street()
+  tab.click("New street")
+  tab.click("Or paste a whole list")
+  tab.type("List of favors", "Uma, Vic, 3\nVic, Uma, lots")
+  tab.click("Hang them up")
+  expect tab.texts(css("form [role=alert]")) == ["Line 2: “lots” isn't a number from 1 to 999."]
+  tab.type("List of favors", "Uma, Vic, 3\nVic, Uma, 2")
+  tab.press("escape")
+  expect bead_count(tab) == 0
+  tab.click("Or paste a whole list")
+  tab.click("Hang them up")
+  expect tab.is_visible("Hung 5 favors.")
+  expect names(tab) == "Uma Vic" and beads_in(tab, ".strings") == "ab3 ba2"
+}
