@@ -4,6 +4,7 @@ import widgets/menus { Menu, MenuItem }
 import ../examples { Example }
 import ../opening
 import ../rules/street { Street }
+import ../sharing { ShareButton }
 import ./undo_buttons { UndoButtons }
 
 pub view Toolbar() {
@@ -16,6 +17,7 @@ pub view Toolbar() {
       }
     </Menu>
     <button on.click={start_afresh()}><Icon name={icons.house_plus}/>"New street"</button>
+    <ShareButton/>
   </div>
 }
 

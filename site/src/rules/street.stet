@@ -34,6 +34,15 @@ pub Street is Json
 
 pub fn Street.new() -> Street { Street {} }
 
+// Everyone keeps their number, and so their color and their place in a tie between loops.
+pub fn Street.rebuild(names: Map<Neighbor, Text>, strings: [(Favor, Times)]) -> Street
+    fails Refusal {
+  var built = Street()
+  for neighbor, name in names { built.set_name(neighbor, name) }
+  for (favor, times) in strings { built.add(favor, times) }
+  built
+}
+
 pub fn Street.name(self, neighbor: Neighbor) -> Text {
   @names.get(neighbor) else panic("nobody on the street has this number")
 }
@@ -75,8 +84,7 @@ fn Street.move_in(edit self, typed: Str) -> Neighbor fails Refusal {
 }
 
 fn Street.add(edit self, favor: Favor, times: Times) fails Refusal {
-  require @names.has(favor.helper) and @names.has(favor.helped)
-
+  if not (@names.has(favor.helper) and @names.has(favor.helped)) { fail Refusal.no_name }
   if favor.helper == favor.helped { fail Refusal.same_neighbor }
   if @favors.size + times > max_favors { fail Refusal.no_beads }
   @favors.grow_by(times, favor)
@@ -94,9 +102,7 @@ pub fn Street.take_back(edit self, favor: Favor) {
 
 pub fn Street.cut_string(edit self, favor: Favor) { @favors.retain(other => other != favor) }
 
-pub fn Street.rename(edit self, neighbor: Neighbor, typed: Str) fails Refusal {
-  require @names.has(neighbor)
-
+pub fn Street.set_name(edit self, neighbor: Neighbor, typed: Str) fails Refusal {
   name = tidy_name(typed)
   if @find(name) is some(other) and other != neighbor { fail Refusal.name_taken }
   @names[neighbor] = name

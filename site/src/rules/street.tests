@@ -43,8 +43,8 @@ test "a bead can be taken back, or its whole string cut" {
 
 test "a neighbor can be renamed, but not to another's name" {
   var street = three_neighbors()
-  expect street.rename(1, "ADA") fails Refusal.name_taken
-  street.rename(1, "BEN")
+  expect street.set_name(1, "ADA") fails Refusal.name_taken
+  street.set_name(1, "BEN")
   expect street.names.values() == ["Ada", "BEN", "Cleo"]
 }
 
