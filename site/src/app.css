@@ -19,3 +19,6 @@ aside { display: flex; flex-direction: column; gap: 1rem; }
   /* The picture alone sets the row's height. */
   aside { contain: size; }
 }
+
+.guide { align-self: start; color: var(--muted-foreground); }
+.guide strong { color: var(--foreground); }

@@ -31,9 +31,31 @@ view Page() {
         <NecklaceList/>
       </aside>
       <Books/>
+      <HowItWorks/>
     </div>
     <dialog.ConfirmDialog/>
     <toasts.ToastList/>
     <tooltips.Tooltips/>
   </main>
+}
+
+view HowItWorks() {
+  <section class="panel guide">
+    <h2>"How it works"</h2>
+    <p>
+      <strong>"Every favor is one bead. "</strong>
+      "It’s always either on a string or in a necklace."
+    </p>
+    <p>
+      <strong>"Short loops rise first. "</strong>
+      "A necklace follows real favors from helper to helped, and takes a bead from each of its "
+      "strings for as many times around as it can go."
+    </p>
+    <p>
+      <strong>"Nobody’s balance moves. "</strong>
+      "What you gave minus what you received is the same before and after. The strings that "
+      "remain show where help flowed onward."
+    </p>
+    <p>"Your street is saved in this browser, and goes nowhere unless you share its link."</p>
+  </section>
 }
