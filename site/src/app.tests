@@ -85,3 +85,36 @@ test "with reduced motion, the necklaces are up at once and keep still" {
   wait(100ms)
   expect tab.count(css(".necklace.lifted")) == 5 and not tab.is_checked("Spin")
 }
+
+test "the page fits a phone, with a picture that's taller than it's wide" {
+  tab = open_street()
+  tab.resize(360, 740)
+  wait(1s)
+  picture = tab.bounding_box(css("#picture"))
+  expect picture.height > picture.width
+  expect not tab.overflows_horizontally(css("html"))
+  expect not tab.bounding_box("One more from Ada to Ben")
+    .overlaps(tab.bounding_box("Remove all from Ada to Ben"))
+}
+
+test "the fullest street is drawn and lifted, bead for bead" {
+  set_time_limit(2m)
+  tab = open_street()
+  tab.click("New street")
+  tab.click("Or paste a whole list")
+  lines = List.filled_by(999, i => "No. {i % 24}, No. {(i + 1 + i / 24 % 11) % 24}")
+  tab.paste("List of favors", lines.join("\n"))
+  tab.click("Hang them up")
+  expect tab.count(css(".strings .bead")) == 999 and tab.count(css(".house")) == 24
+  lift_everything(tab)
+  expect bead_count(tab) == 999
+  expect tab.count(css(".necklace.lifted")) == tab.count(css(".necklace-list li"))
+}
+
+test "the page survives someone who clicks and types at random" {
+  set_time_limit(2m)
+  tab = open_street()
+  tab.click("Lift the necklaces")
+  wait(3s)
+  tab.run_random_steps(80)
+}

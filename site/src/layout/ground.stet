@@ -30,7 +30,7 @@ pub fn Ground.point(self, along: F64, height: F64 = 0.0) -> Point {
 
   // The two ends stay low while the middle arches up, so that the street never leaves the picture.
   radius = @length() / (2.0 * pi * @curl)
-  ends_y = blend(@stage.pavement_y(), @stage.plaza_y + @stage.plaza_radius, @curl)
+  ends_y = blend(@stage.pavement_y(), @stage.plaza_y + @stage.plaza_radius, @curl.powi(3))
   center = Point { x: middle_x, y: ends_y + radius * @lean(0.5).cos() }
   center + Point.upward(@lean(along)) * (radius + height)
 }

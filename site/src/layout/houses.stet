@@ -14,6 +14,7 @@ const balcony_height = 10.0
 
 const letter_width = 10.5
 const longest_label = 12
+const standing_scale = 0.7
 
 // The `stories` between the door and the balcony fold away as the street curls, so `stretch` goes
 // from 1 to 0.
@@ -30,9 +31,13 @@ pub data House {
 pub fn arrange(names: Map<Neighbor, Text>, ground: Ground) -> List<House> {
   (stage, curl, count) = (ground.stage, ground.curl, F64(names.size))
   straight_scale = min((stage.width - 40.0) / count / width, 1.05)
+
+  // Names that stand on end need some of the room that the houses would have had.
+  round_height = stage.round_house
+    * (if are_crowded(names.values(), Ground { stage, curl: 1.0 }) { 0.5 } else { 1.0 })
   round_scale = min(
     2.0 * pi * stage.plaza_radius / count / width,
-    stage.round_house / (ground_floor + top_floor_and_roof),
+    round_height / (ground_floor + top_floor_and_roof),
   )
 
   // Houses stand wall to wall unless there are few of them, and spread evenly round the circle.
@@ -40,7 +45,7 @@ pub fn arrange(names: Map<Neighbor, Text>, ground: Ground) -> List<House> {
   spacing = blend(straight_spacing, 1.0 / count, curl)
 
   // Narrow houses get more stories, which leaves the strings room to hang.
-  extra_stories = (3.0 / straight_scale - 3.0).to_int_clamped(0, 6)
+  extra_stories = (4.5 / straight_scale - 4.0).to_int_clamped(0, 7)
 
   var houses = List<House>()
   for i, neighbor in names.keys() {
@@ -74,21 +79,25 @@ fn House.at_height(self, height: F64) -> Point {
   @doorstep + Point.upward(@lean) * (height * @scale)
 }
 
-pub data Label { key neighbor: Neighbor, text: Text, middle: Point, angle: F64 }
+pub data Label { key neighbor: Neighbor, text: Text, middle: Point, angle: F64, scale: F64 = 1.0 }
 
 // Names lie level above the roofs if they all fit, and otherwise they all stand on end.
 pub fn labels(houses: [House], ground: Ground) -> List<Label> {
-  room = ground.length() * blend(0.95, 1.4, ground.curl) / F64(houses.size)
-  is_crowded = houses.any(house => text_width(house.short_name()) > room)
+  is_crowded = are_crowded(houses.map(house => house.name), ground)
   houses.map(house => if is_crowded { house.standing_label() } else { house.level_label(ground) })
 }
 
-fn House.short_name(self) -> Text { unicode.truncate(@name, longest_label) }
+fn are_crowded(names: [Text], ground: Ground) -> Bool {
+  room = ground.length() * blend(0.95, 1.4, ground.curl) / F64(names.size)
+  names.any(name => text_width(shortened(name)) > room)
+}
+
+fn shortened(name: Str) -> Text { unicode.truncate(name, longest_label) }
 
 fn text_width(text: Str) -> F64 { F64(unicode.display_width(text)) * letter_width }
 
 fn House.level_label(self, ground: Ground) -> Label {
-  (text, up) = (@short_name(), Point.upward(@lean))
+  (text, up) = (shortened(@name), Point.upward(@lean))
   reach = text_width(text) / 2.0 + 6.0
   x = (@rooftop().x + up.x * reach).clamp(reach, ground.stage.width - reach)
   Label {
@@ -100,10 +109,10 @@ fn House.level_label(self, ground: Ground) -> Label {
 }
 
 fn House.standing_label(self) -> Label {
-  text = @short_name()
-  middle = @rooftop() + Point.upward(@lean) * (text_width(text) / 2.0 + 6.0)
+  text = shortened(@name)
+  middle = @rooftop() + Point.upward(@lean) * (text_width(text) * standing_scale / 2.0 + 6.0)
 
   // A name on the left of the circle is turned over, or it would be upside down.
   angle = @lean + (if @lean < -0.1 { pi / 2.0 } else { -pi / 2.0 })
-  Label { neighbor: @neighbor, text, middle, angle }
+  Label { neighbor: @neighbor, text, middle, angle, scale: standing_scale }
 }

@@ -10,7 +10,7 @@ test "every house stays in the picture, however far the street has curled" {
   ground = Ground { stage: each(Stage.wide, Stage.tall), curl: F64(each(0..=10)) / 10.0 }
   for house in street_of(each(1, 2, 5, 9, 24), "Ada", ground) {
     expect 0.0 <= house.doorstep.x <= ground.stage.width
-    expect 0.0 <= house.balcony().y <= ground.stage.height
+    expect 0.0 <= house.rooftop().y <= ground.stage.height
   }
 }
 
@@ -34,4 +34,14 @@ test "names stand on end only when they'd run into each other" {
   ground = Ground { stage: :wide, curl: 0.0 }
   expect labels(street_of(24, "Ada", ground), ground).all(label => label.angle == 0.0)
   expect labels(street_of(24, "Adalbert", ground), ground).all(label => label.angle != 0.0)
+}
+
+test "long names stay in the picture" {
+  ground = Ground { stage: each(Stage.wide, Stage.tall), curl: each(0.0, 1.0) }
+  for label in labels(street_of(each(1..=24), "Bartholomew Smith", ground), ground) {
+    half = Point.upward(label.angle).turned_right() * (text_width(label.text) * label.scale / 2.0)
+    for end in [label.middle - half, label.middle + half] {
+      expect 0.0 <= end.x <= ground.stage.width and 0.0 <= end.y <= ground.stage.height
+    }
+  }
 }

@@ -28,7 +28,7 @@ pub view FavorsTable() {
     column("tally.times", "Favors"),
     column("tally.in_necklaces", "In necklaces"),
     column("tally.hanging", "On the string"),
-    data_table.actions_column("Change", width: 130),
+    column("actions", "Change", numeric: true, has_data: false),
   ]
   live listing = data_table.table(@rows, row => "{row.favor.helper}-{row.favor.helped}", @columns)
 

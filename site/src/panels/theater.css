@@ -25,7 +25,10 @@
 .caption { padding-top: 0.8rem; color: var(--lamplight); font: italic 1.2rem / 1.35 var(--font-heading); }
 .key { padding-block: 0.2rem 0.8rem; color: var(--muted-foreground); font-size: 0.82rem; }
 
-/* The caption changes with each necklace, and mustn't push the page up and down. */
 @media (width < 640px) {
+  /* These would cover a house, and a phone can pinch or double-tap instead. */
+  .theater :global(.zoomable button) { display: none; }
+
+  /* The caption changes with each necklace, and shouldn't push the page up and down. */
   .caption { box-sizing: content-box; min-height: 3lh; align-content: center; font-size: 1.05rem; }
 }

@@ -76,7 +76,7 @@ pub view Nameplate(label: Label) {
   <text
     class="name tinted"
     style.--hue={hue(label.neighbor)}
-    transform="translate({label.middle.svg()}) rotate({label.angle.to_degrees()})"
+    transform="translate({label.middle.svg()}) rotate({label.angle.to_degrees()}) scale({label.scale})"
   >
     {label.text}
   </text>

@@ -8,13 +8,13 @@ text {
 .necklace { cursor: pointer; }
 .glow, .outline, .numeral { transition: fill-opacity 0.8s, stroke-opacity 0.4s; }
 .glow { fill-opacity: 0; pointer-events: none; }
-.numeral { fill: var(--lamplight); fill-opacity: 0.3; font-size: 44px; font-style: italic; }
+.numeral { fill: var(--lamplight); fill-opacity: 0.45; font-size: 44px; font-style: italic; }
 
 .outline {
   fill: transparent;
   stroke: var(--lamplight);
-  stroke-opacity: 0.35;
-  stroke-width: 1.5;
+  stroke-opacity: 0.45;
+  stroke-width: 2.2;
   stroke-dasharray: 0.45 0.55;
 }
 
