@@ -11,10 +11,12 @@
   --accent: #322e5c;
   --secondary: #2a2750;
   --border: #37335f;
-  --input: #7b75a8;
+  --input: #827cb0;
+  --sidebar: #1e1c3a;
   --foreground: #f7f0e6;
   --muted-foreground: #b9b3d6;
   --primary: #f6b85a;
+  --primary-text: #f6b85a;
   --primary-foreground: #24160a;
   --radius: 0.7rem;
   --font-heading: "Iowan Old Style", "Palatino Linotype", Palatino, Georgia, serif;

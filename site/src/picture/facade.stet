@@ -14,6 +14,7 @@ pub view Facade(house: House, is_lit: Bool, ...g) {
 
   <g
     class="house tinted"
+    role="presentation"
     class.asleep={not is_lit}
     data-neighbor={house.neighbor}
     style.--hue={hue(house.neighbor)}

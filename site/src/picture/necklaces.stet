@@ -21,6 +21,7 @@ pub view Necklaces(homes: [House]) {
   for i, each in ledger.plan.necklaces key i {
     <g
       class="necklace"
+      role="presentation"
       class.lifted={i < motion.lifted}
       class.dimmed={not spotlight.lights_necklace(i)}
       data-number={i + 1}

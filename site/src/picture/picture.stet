@@ -1,4 +1,5 @@
-// The whole scene, from the back to the front.
+// The whole scene, from the back to the front. To a screen reader it's one image, so whatever a
+// click does here can also be done from the list of necklaces or the table of neighbors.
 import ../layout/houses { House }
 import ../layout/strings
 import ../ledger
@@ -23,7 +24,9 @@ pub view Picture() {
     <defs>
       for house in @homes { <Glass neighbor={house.neighbor}/> }
     </defs>
-    <g on.click={spotlight.clear()}><scenery.Sky stage={@stage} curl={motion.pavement.curl}/></g>
+    <g role="presentation" on.click={spotlight.clear()}>
+      <scenery.Sky stage={@stage} curl={motion.pavement.curl}/>
+    </g>
     for house in @homes {
       <Facade
         house={house}
