@@ -1,0 +1,33 @@
+// These run in a real browser, since they're about where things are on the screen.
+import test_tabs { css }
+import ../helpers { caption, open_street }
+
+with test_tabs
+
+fn house(number: Int) -> Text { css(".house[data-neighbor='{number}'] .wall") }
+
+test "a string is drawn from the middle of one house to the middle of the other" {
+  tab = open_street()
+  (cleo, hugo) = (tab.bounding_box(house(2)), tab.bounding_box(house(7)))
+  cord = tab.bounding_box(css("[data-favor='7-2'] .cord"))
+  expect cord.x.is_near(cleo.x + cleo.width / 2.0, 3.0)
+  expect (cord.x + cord.width).is_near(hugo.x + hugo.width / 2.0, 3.0)
+  expect tab.attribute(css("[data-favor='7-2'] > g"), "fill") == "url(#glass-7)"
+}
+
+test "a press picks a house, but dragging the zoomed picture doesn't" {
+  tab = open_street()
+  tab.click("Zoom in")
+  test_tabs.wait(1s)
+  tab.point_at(house(4), 30.0, 30.0)
+  tab.pointer_down()
+  tab.point_at(house(4), 90.0, 30.0)
+  tab.pointer_up()
+  expect caption(tab).starts_with("62 favors hang")
+
+  test_tabs.wait(2s)
+  tab.point_at(house(4), 30.0, 30.0)
+  tab.pointer_down()
+  tab.pointer_up()
+  expect caption(tab) == "Elif gave 9 favors and received 8."
+}
