@@ -46,9 +46,7 @@ task hoist {
 
   // When the favors change, necklaces stay up only as far as they're still the same loops.
   earlier = replace(edit @hoisted_loops, @loops)
-  var unchanged = 0
-  while unchanged < earlier.size and @loops.get(unchanged) == earlier[unchanged] { unchanged += 1 }
-  @progress = min(@progress, F64(unchanged))
+  @progress = min(@progress, F64(count_unchanged(earlier, @loops)))
 
   distance = F64(@goal) - @progress
   rate = max(1.0 / lift_seconds, distance.abs() / longest_lifting_seconds)
@@ -58,6 +56,14 @@ task hoist {
     seconds = await next_frame(edit last_frame)
     @progress = approach(@progress, F64(@goal), seconds * rate * haste)
   }
+}
+
+fn count_unchanged(earlier: [List<Favor>], now: [List<Favor>]) -> Int {
+  for i, round in earlier {
+    if now.get(i) != round { return i }
+  }
+
+  earlier.size
 }
 
 task turn {
