@@ -34,3 +34,10 @@ test "a necklace goes clockwise, with each strand ending at the charm of whoever
     == ["0 at 300.0 70.0", "2 at 380.0 150.0", "1 at 300.0 230.0", "3 at 220.0 150.0"]
   expect garland.strands[0].cord.points.last()?.svg() == "380.0 150.0"
 }
+
+test "a necklace lands turned as far as the others have spun" {
+  homes = houses.arrange(Example.lantern_lane.street().names, Ground { stage: :wide, curl: 0.0 })
+  swap = favors("ab ba")
+  landing = rise(lift_all(swap).necklaces[0], swap, homes, hoop, pi / 2.0, 1.0)
+  expect landing.garland.charms[0].middle.svg() == "380.0 150.0"
+}
