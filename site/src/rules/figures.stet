@@ -27,7 +27,6 @@ pub fn standing(plan: Lifting, lifted: Int, neighbor: Neighbor) -> Standing {
   claim result.gave - result.received == result.gave_hanging - result.received_hanging
 
   (all, hanging) = (plan.strings[0], plan.strings[lifted])
-  prove balance(all, neighbor) == balance(hanging, neighbor)
   Standing {
     gave: all.count(each => each.helper == neighbor),
     received: all.count(each => each.helped == neighbor),

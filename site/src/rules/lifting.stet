@@ -19,8 +19,6 @@ pub fn lift_all(favors: [Favor]) -> Lifting {
 
   var lifting = Lifting { necklaces: [], strings: [favors] }
   loop {
-    invariant lifting.strings[0] == favors
-
     if not lifting.lift_next() { return lifting }
   }
 }

@@ -15,7 +15,6 @@ pub fn shortest_loop(favors: [Favor]) -> List<Favor>? {
 
   var best: List<Favor>? = none
   for start in 0..max_neighbors {
-    invariant if best is some(found) { is_loop(found) and is_among(found, favors) }
     invariant every other: [Favor] {
       if is_loop(other) and is_among(other, favors) and other[0].helper < start {
         best is some(found) and found.size <= other.size

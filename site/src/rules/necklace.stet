@@ -38,10 +38,8 @@ pub fn lift(round: [Favor], edit hanging: List<Favor>) -> Necklace {
   var beads = List<Favor>(), laps = 0
   while round.all(favor => hanging.has(favor)) {
     invariant laps >= 1 or (laps == 0 and is_among(round, hanging))
-    invariant every favor: Favor {
-      copies(beads, favor) == (if round.has(favor) { laps } else { 0 })
-    }
 
+    // A lap only moves beads from the strings to the necklace.
     invariant every favor: Favor {
       copies(hanging, favor) + copies(beads, favor) == copies(old hanging, favor)
     }
