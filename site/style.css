@@ -2,22 +2,19 @@
 
 @palette { color: #f6b85a }
 
-/* It's always dusk on this street, so the page has no light mode. */
+/* It's always dusk on this street, so the page asks for the dark half of the palette. The light
+   half is filled in only to go with the colors that the build works out. */
 :root {
-  --background: #14132b;
-  --card: #1e1c3a;
-  --popover: #26234a;
-  --muted: #2a2750;
-  --accent: #322e5c;
-  --secondary: #2a2750;
-  --border: #37335f;
-  --input: #827cb0;
-  --sidebar: #1e1c3a;
-  --foreground: #f7f0e6;
-  --muted-foreground: #b9b3d6;
-  --primary: #f6b85a;
-  --primary-text: #f6b85a;
-  --primary-foreground: #24160a;
+  --background: light-dark(#fff, #14132b);
+  --card: light-dark(#fff, #1e1c3a);
+  --popover: light-dark(#fff, #26234a);
+  --muted: light-dark(#f5f5f5, #2a2750);
+  --accent: light-dark(#eee, #2f2b57);
+  --secondary: light-dark(#f5f5f5, #2a2750);
+  --border: light-dark(#ddd, #37335f);
+  --input: light-dark(#777, #827cb0);
+  --foreground: light-dark(#111, #f7f0e6);
+  --muted-foreground: light-dark(#555, #b9b3d6);
   --radius: 0.7rem;
   --font-heading: "Iowan Old Style", "Palatino Linotype", Palatino, Georgia, serif;
   --lamplight: #ffdf9e;
@@ -39,7 +36,6 @@ main {
 }
 
 .panel {
-  --background: var(--card);
   display: flex;
   flex-direction: column;
   gap: 0.75rem;

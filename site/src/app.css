@@ -21,4 +21,4 @@ aside { display: flex; flex-direction: column; gap: 1rem; }
 }
 
 .guide { align-self: start; color: var(--muted-foreground); }
-.guide strong { color: var(--foreground); }
+.guide :is(h2, strong) { color: var(--foreground); }

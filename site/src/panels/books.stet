@@ -11,7 +11,7 @@ table Book  | title: Str {
 pub view Books() {
   var open = Book.favors
 
-  <section class="panel books">
+  <section class="panel card">
     <tabs.Tabs
       id="books"
       aria-label="Tables"

@@ -1,10 +1,12 @@
 section { flex: 1; min-height: 0; }
 header { display: flex; align-items: baseline; justify-content: space-between; }
 
+/* The foot of the list fades, to show when there's more to scroll to. */
 ol {
+  mask-image: linear-gradient(to top, transparent, black 2.5rem);
   max-height: 30rem;
   margin: -0.25rem -0.75rem -0.75rem;
-  padding: 0.25rem;
+  padding: 0.25rem 0.25rem 2rem;
   overflow-y: auto;
   list-style: none;
 }
