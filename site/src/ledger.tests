@@ -36,3 +36,24 @@ test "a damaged save gives way to the example" {
   tab.reload()
   expect bead_count(tab) == 62
 }
+
+test "a save with two neighbors of one name is set aside, and isn't lost at the next change" {
+  twins = `{"names":[[0,"Ada"],[1,"ada"],[2,""]],"favors":[{"helper":1,"helped":2}]}`
+  tab = open_street()
+  tab.store(:local, "street", twins)
+  tab.reload()
+  hang(tab, "Ada", "Ben")
+  expect bead_count(tab) == 63
+  expect tab.stored(:local, "street.unread") == twins
+}
+
+test "a sound save is opened with its houses in their order" {
+  tab = open_street()
+  tab.store(
+    :local,
+    "street",
+    `{"names":[[2,"Jo Ann"],[0,"Joann"]],"favors":[{"helper":2,"helped":0}]}`,
+  )
+  tab.reload()
+  expect names(tab) == "Jo Ann Joann" and bead_count(tab) == 1
+}

@@ -29,6 +29,15 @@ pub type Street {
   claim every favor in @favors {
     favor.helper != favor.helped and @names.has(favor.helper) and @names.has(favor.helped)
   }
+  // Every name could have been typed in.
+  claim every _, name in @names { is_name(name) and single_spaced(name) == name }
+  // No two neighbors answer to the same name.
+  // allow(slow-guard): there are at most 24 names.
+  claim every one, name in @names {
+    every other, other_name in @names {
+      one == other or unicode.name_key(name) != unicode.name_key(other_name)
+    }
+  }
 
 pub Street is Json
 
@@ -47,8 +56,8 @@ pub fn Street.name(self, neighbor: Neighbor) -> Text {
   @names.get(neighbor) else panic("nobody on the street has this number")
 }
 
-// Names that differ only in case or spacing belong to the same neighbor.
-pub fn Street.find(self, name: Str) -> Neighbor? {
+// Names that differ only in case belong to the same neighbor.
+fn Street.find(self, name: Str) -> Neighbor? {
   key = unicode.name_key(name)
   @names.keys().first_where(neighbor => unicode.name_key(@name(neighbor)) == key)
 }
@@ -115,8 +124,26 @@ pub fn Street.move_out(edit self, neighbor: Neighbor) {
 }
 
 fn tidy_name(typed: Str) -> Text fails Refusal {
-  name = unicode.words(typed).join(" ")
+  claim succeeds == is_name(single_spaced(typed))
+  claim if succeeds {
+    result == single_spaced(typed) and single_spaced(result) == result
+  }
+
+  name = single_spaced(typed)
+
+  // The prover doesn't know this much about `unicode.words`, so it's checked on every call.
+  if single_spaced(name) != name { panic("a tidy name changed when it was tidied again") }
+
   if name.chars.all(c => c.is_space() or unicode.is_default_ignorable(c)) { fail Refusal.no_name }
   if unicode.grapheme_count(name) > max_name_length { fail Refusal.long_name }
   name
+}
+
+// "Jo  Ann " becomes "Jo Ann", which is still another name than "Joann".
+fn single_spaced(typed: Str) -> Text { unicode.words(typed).join(" ") }
+
+// A name has something to see, and fits on a house.
+fn is_name(name: Str) -> Bool {
+  name.chars.any(c => not c.is_space() and not unicode.is_default_ignorable(c))
+    and unicode.grapheme_count(name) <= max_name_length
 }

@@ -8,12 +8,28 @@ fn three_neighbors() -> Street {
   street
 }
 
-test "a name is the same neighbor whatever its case and spacing" {
+test "a name is the same neighbor whatever its case and its extra spaces" {
   var street = Street()
   _ = street.record(" Mrs  Öz ", "Ben", 1)
   _ = street.record("BEN", "mrs öz", 2)
   expect street.names.values() == ["Mrs Öz", "Ben"]
   expect street.favors == favors("ab ba ba")
+}
+
+test "Jo Ann and Joann are two neighbors, and so are Zoë and Zoe" {
+  var street = Street()
+  _ = street.record("Jo Ann", "Joann", 1)
+  _ = street.record("JOANN", "jo\u{a0}\tann", 1)
+  _ = street.record("Zoë", "Zoe", 1)
+  _ = street.record("zoe", "Zoe\u{308}", 1)
+  expect street.names.values() == ["Jo Ann", "Joann", "Zoë", "Zoe"]
+  expect street.favors == favors("ab ba cd dc")
+}
+
+test "tidying a name again changes nothing" (parts: List<Text>) {
+  gap = each("", " ", "\t\n", "\u{a0}", "\u{feff} ", " \u{200b} ", " \u{308}")
+  name = single_spaced(parts.join(gap))
+  expect single_spaced(name) == name
 }
 
 test "a favor needs two neighbors with sensible names" {
@@ -60,4 +76,19 @@ test "a saved street is refused if a favor has no balcony" {
   expect json.try_decode<Street>(`{"names":[[0,"A"],[1,"B"]],"favors":[{"helper":0,"helped":1}]}`)
     is not none
   expect json.try_decode<Street>(`{"names":[[0,"A"]],"favors":[{"helper":0,"helped":1}]}`) is none
+}
+
+fn saved_with(names: [Str]) -> Street? {
+  entries = List.filled_by(names.size, i => "[{i},\"{names[i]}\"]")
+  json.try_decode<Street>(`{"favors":[],"names":[` + entries.join(",") + "]}")
+}
+
+test "a saved street is refused unless its names could have been typed in" {
+  expect saved_with(["Ada", "Jo Ann", "Joann", "Twenty letters, just"]) is not none
+  expect saved_with(["Ada", "ada", ""]) is none
+  expect saved_with(["Ada", "Ben", "ada"]) is none
+  expect saved_with(["Ada", ""]) is none
+  expect saved_with(["\u{200b}"]) is none
+  expect saved_with(["Jo Ann", "Jo  Ann"]) is none
+  expect saved_with(["Twenty-one characters"]) is none
 }
