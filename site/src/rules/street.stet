@@ -58,19 +58,52 @@ pub fn Street.name(self, neighbor: Neighbor) -> Text {
 
 // Names that differ only in case belong to the same neighbor.
 fn Street.find(self, name: Str) -> Neighbor? {
+  proved require single_spaced(name) == name
+  claim every neighbor: Neighbor { (result == neighbor) == @is_called(neighbor, name) }
+
   key = unicode.name_key(name)
   @names.keys().first_where(neighbor => unicode.name_key(@name(neighbor)) == key)
 }
 
+pub spec fn Street.is_called(self, neighbor: Neighbor, typed: Str) -> Bool {
+  @names.get(neighbor) is some(own)
+    and unicode.name_key(own) == unicode.name_key(single_spaced(typed))
+}
+
+spec fn Street.is_new(self, typed: Str) -> Bool {
+  every neighbor: Neighbor { not @is_called(neighbor, typed) }
+}
+
+// An entry needs two different names, and room for its beads and its newcomers.
+spec fn Street.accepts(self, helper: Str, helped: Str, times: Times) -> Bool {
+  is_name(single_spaced(helper))
+    and is_name(single_spaced(helped))
+    and unicode.name_key(single_spaced(helper)) != unicode.name_key(single_spaced(helped))
+    and @favors.size + times <= max_favors
+    and @names.size + Int(@is_new(helper)) + Int(@is_new(helped)) <= max_neighbors
+}
+
 // Anyone who's new to the street gets the next house along.
 pub fn Street.record(edit self, helper: Str, helped: Str, times: Times) -> Favor fails Refusal {
+  claim succeeds == (old self).accepts(helper, helped, times)
   claim if fails {
     identical(self, old self)
   } else {
     @favors == old @favors + List.filled(times, result)
   }
 
+  // The favor goes from the first name to the second, and nobody else moves in.
+  claim if succeeds { @is_called(result.helper, helper) }
+  claim if succeeds { @is_called(result.helped, helped) }
+  claim if succeeds {
+    every neighbor, _ in @names {
+      (old @names).has(neighbor) or neighbor == result.helper or neighbor == result.helped
+    }
+  }
+
+  // Whoever lived here keeps their name and their house.
   claim every neighbor, name in old @names { @names.get(neighbor) == name }
+  claim (old @names).keys().is_prefix_of(@names.keys())
 
   // This works on a copy, so that a refusal leaves nobody moved in.
   var grown = copy self
@@ -81,6 +114,19 @@ pub fn Street.record(edit self, helper: Str, helped: Str, times: Times) -> Favor
 }
 
 fn Street.move_in(edit self, typed: Str) -> Neighbor fails Refusal {
+  spec is_new = (old self).is_new(typed)
+  claim succeeds
+    == (is_name(single_spaced(typed)) and old @names.size + Int(is_new) <= max_neighbors)
+  claim if succeeds { @is_called(result, typed) }
+  claim if succeeds { @names.size == old @names.size + Int(is_new) }
+
+  // A newcomer is spelled as they were typed, and takes the earliest turn that's free.
+  claim if succeeds and is_new {
+    @names.get(result) == single_spaced(typed)
+      and every earlier in 0..result { (old @names).has(earlier) }
+  }
+
+  proof count_houses(@names)
   name = tidy_name(typed)
   if @find(name) is some(known) { return known }
   for neighbor in 0..max_neighbors {
@@ -146,4 +192,19 @@ fn single_spaced(typed: Str) -> Text { unicode.words(typed).join(" ") }
 fn is_name(name: Str) -> Bool {
   name.chars.any(c => not c.is_space() and not unicode.is_default_ignorable(c))
     and unicode.grapheme_count(name) <= max_name_length
+}
+
+// A street is full just when every number is in use.
+proof fn count_houses(names: Map<Neighbor, Text>) {
+  claim names.size <= max_neighbors
+  claim (names.size == max_neighbors) == every neighbor: Neighbor { names.has(neighbor) }
+
+  pigeonhole_in_range(names.keys(), neighbor => neighbor, 0, max_neighbors)
+  if every neighbor: Neighbor { names.has(neighbor) } {
+    pigeonhole(
+      range_list(0, max_neighbors),
+      number => number,
+      names.keys().map(neighbor => Int(neighbor)),
+    )
+  }
 }
