@@ -152,12 +152,38 @@ pub fn Street.take_back(edit self, favor: Favor) {
     other == favor or copies(@favors, other) == copies(old @favors, other)
   }
 
+  claim identical(@names, old @names)
+
   _ = @favors.remove(@favors.find(favor) else return)
 }
 
-pub fn Street.cut_string(edit self, favor: Favor) { @favors.retain(other => other != favor) }
+pub fn Street.cut_string(edit self, favor: Favor) {
+  claim not @favors.has(favor)
+  claim every other: Favor {
+    other == favor or copies(@favors, other) == copies(old @favors, other)
+  }
+
+  claim identical(@names, old @names)
+
+  @favors.retain(other => other != favor)
+}
 
 pub fn Street.set_name(edit self, neighbor: Neighbor, typed: Str) fails Refusal {
+  spec is_free = every other: Neighbor {
+    other == neighbor or not (old self).is_called(other, typed)
+  }
+
+  claim succeeds == (is_name(single_spaced(typed)) and is_free)
+  claim if fails { identical(self, old self) } else { @names.get(neighbor) == single_spaced(typed) }
+
+  // No favor changes, no other name does, and nobody changes houses.
+  claim @favors == old @favors
+  claim every other: Neighbor {
+    other == neighbor or @names.get(other) == (old @names).get(other)
+  }
+
+  claim (old @names).keys().is_prefix_of(@names.keys())
+
   name = tidy_name(typed)
   if @find(name) is some(other) and other != neighbor { fail Refusal.name_taken }
   @names[neighbor] = name
@@ -165,8 +191,28 @@ pub fn Street.set_name(edit self, neighbor: Neighbor, typed: Str) fails Refusal 
 
 // The favors that they gave and received go with them.
 pub fn Street.move_out(edit self, neighbor: Neighbor) {
+  claim not @names.has(neighbor)
+
+  // Everyone else keeps their name, their place in the row, and their favors to each other.
+  claim every other: Neighbor {
+    other == neighbor or @names.get(other) == (old @names).get(other)
+  }
+
+  claim @names.keys() == (old @names).keys().filter(other => other != neighbor)
+  claim every favor: Favor {
+    if favor.helper != neighbor and favor.helped != neighbor {
+      copies(@favors, favor) == copies(old @favors, favor)
+    }
+  }
+
   @favors.retain(favor => not favor.involves(neighbor))
-  @names.retain((other, _) => other != neighbor)
+  remove_house(edit @names, neighbor)
+}
+
+fn remove_house(edit names: Map<Neighbor, Text>, neighbor: Neighbor) {
+  claim names.keys() == (old names).keys().filter(other => other != neighbor)
+
+  names.retain((other, _) => other != neighbor)
 }
 
 fn tidy_name(typed: Str) -> Text fails Refusal {
