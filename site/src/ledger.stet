@@ -32,6 +32,7 @@ pub fn record_list(list: Str) -> Int {
 }
 
 pub fn replace_with(other: Street) { change(it => it = other) }
+pub fn add_one(done: Favor) { change(it => it.add(done, 1)) }
 pub fn take_back(done: Favor) { change(it => it.take_back(done)) }
 pub fn cut_string(done: Favor) { change(it => it.cut_string(done)) }
 pub fn rename(neighbor: Neighbor, name: Str) { change(it => it.set_name(neighbor, name)) }

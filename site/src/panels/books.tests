@@ -50,6 +50,15 @@ test "a row's buttons change its string and no other" {
   expect beads_in(tab, ".strings").starts_with("ab6 bc2 ca3") and bead_count(tab) == 59
 }
 
+test "one more is refused once the street is full" {
+  tab = open_street()
+  helpers.hang(tab, "Ada", "Jun", times: "936")
+  tab.click("One more from Ada to Ben")
+  expect bead_count(tab) == 999 and not tab.is_visible("The street has room for 999 favors.")
+  tab.click("One more from Ada to Ben")
+  expect bead_count(tab) == 999 and tab.is_visible("The street has room for 999 favors.")
+}
+
 test "a neighbor who's removed takes their favors, and Undo brings it all back" {
   tab = open_menu_of("Dev")
   tab.click("Remove, with their favors")

@@ -77,7 +77,7 @@ view Corrections(row: Row) {
 }
 
 fn add_one(row: Row) {
-  _ = ledger.record(row.giver, row.receiver, 1) catch refusal { toasts.show(refusal.message) }
+  ledger.add_one(row.favor) catch refusal { toasts.show(refusal.message) }
 }
 
 fn remove_all(row: Row) {

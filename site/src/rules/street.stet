@@ -46,10 +46,33 @@ pub fn Street.new() -> Street { Street {} }
 // Everyone keeps their number, and so their color and their place in a tie between loops.
 pub fn Street.rebuild(names: Map<Neighbor, Text>, strings: [(Favor, Times)]) -> Street
     fails Refusal {
+  claim if succeeds {
+    every neighbor: Neighbor { result.names.has(neighbor) == names.has(neighbor) }
+  }
+
+  claim if succeeds {
+    every neighbor, name in names { result.is_called(neighbor, name) }
+  }
+
+  claim if succeeds {
+    every favor: Favor { copies(result.favors, favor) == times_listed(strings, favor) }
+  }
+
   var built = Street()
   for neighbor, name in names { built.set_name(neighbor, name) }
-  for (favor, times) in strings { built.add(favor, times) }
+  for i, (favor, times) in strings {
+    invariant every other: Favor {
+      copies(built.favors, other) == times_listed(strings[..i], other)
+    }
+
+    built.add(favor, times)
+  }
+
   built
+}
+
+spec fn times_listed(strings: [(Favor, Times)], favor: Favor) -> Int {
+  strings.sum(((listed, times)) => if listed == favor { times } else { 0 })
 }
 
 pub fn Street.name(self, neighbor: Neighbor) -> Text {
@@ -138,7 +161,14 @@ fn Street.move_in(edit self, typed: Str) -> Neighbor fails Refusal {
   fail Refusal.no_house
 }
 
-fn Street.add(edit self, favor: Favor, times: Times) fails Refusal {
+// Hangs beads between two neighbors who already live here.
+pub fn Street.add(edit self, favor: Favor, times: Times) fails Refusal {
+  spec has_balconies = (old @names).has(favor.helper) and (old @names).has(favor.helped)
+  claim succeeds
+    == (has_balconies and favor.helper != favor.helped and old @favors.size + times <= max_favors)
+  claim @favors == old @favors + List.filled(if succeeds { times } else { 0 }, favor)
+  claim identical(@names, old @names)
+
   if not (@names.has(favor.helper) and @names.has(favor.helped)) { fail Refusal.no_name }
   if favor.helper == favor.helped { fail Refusal.same_neighbor }
   if @favors.size + times > max_favors { fail Refusal.no_beads }
