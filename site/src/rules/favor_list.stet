@@ -5,10 +5,52 @@ import ./street { Street, Times }
 
 pub data BadLine { number: Int, reason: Text }
 
+data Entry { helper: Text, helped: Text, times: Times }
+type Line = blank | entry(Entry) | unreadable(reason: Text)
+
 // Each line has a helper, whom they helped, and how many times if it was more than once. Returns
 // the street with all of those favors added.
-pub fn add_to(take grown: Street, list: Str) -> Street fails BadLine {
-  for index, line in list.lines() {
+pub fn add_to(before: Street, list: Str) -> Street fails BadLine {
+  claim if succeeds { adds_just(read_lines(list), before, result) }
+
+  record_lines(before, read_lines(list))
+}
+
+// The street has all that it had, and then each line's favors in turn, and no others. Nobody is
+// renamed, and nobody moves in without a favor.
+spec fn adds_just(lines: [Line], before: Street, after: Street) -> Bool {
+  before.favors.is_prefix_of(after.favors)
+    and after.favors.size == before.favors.size + lines.sum(bead_count)
+    and (every i, line in lines {
+      is_hung(line, after, before.favors.size + lines[..i].sum(bead_count))
+    })
+    and (every neighbor, name in before.names { after.names.get(neighbor) == name })
+    and (every neighbor, _ in after.names {
+      before.names.has(neighbor)
+        or after.favors.any(favor => favor.helper == neighbor or favor.helped == neighbor)
+    })
+}
+
+spec fn bead_count(line: Line) -> Int {
+  if line is :entry(entry) { entry.times } else { 0 }
+}
+
+// The line's beads, which begin at `first`, go from its first name to its second.
+spec fn is_hung(line: Line, on: Street, first: Int) -> Bool {
+  :entry(entry) = line else return line is :blank
+  0 <= first and first + entry.times <= on.favors.size and every i in first..first + entry.times {
+    on.is_called(on.favors[i].helper, entry.helper)
+      and on.is_called(on.favors[i].helped, entry.helped)
+  }
+}
+
+fn record_lines(before: Street, lines: [Line]) -> Street fails BadLine {
+  claim if succeeds { adds_just(lines, before, result) }
+
+  var grown = before
+  for index, line in lines {
+    invariant adds_just(lines[..index], before, grown)
+
     record_line(edit grown, line) catch problem {
       fail BadLine { number: index + 1, reason: problem.reason }
     }
@@ -19,9 +61,29 @@ pub fn add_to(take grown: Street, list: Str) -> Street fails BadLine {
 
 type Problem { reason: Text }
 
-fn record_line(edit grown: Street, line: Str) fails Problem {
+fn record_line(edit grown: Street, line: Line) fails Problem {
+  claim succeeds == match line {
+    :blank => true
+    :entry(entry) => (old grown).accepts(entry.helper, entry.helped, entry.times)
+    :unreadable(_) => false
+  }
+
+  match line {
+    :blank => {}
+    :entry(entry) => _ = grown.record(entry.helper, entry.helped, entry.times) catch refusal {
+      fail Problem { reason: refusal.message }
+    }
+    :unreadable(reason) => fail Problem { reason }
+  }
+}
+
+fn read_lines(list: Str) -> List<Line> {
+  list.lines().map(line => read_line(line) catch problem { Line.unreadable(problem.reason) })
+}
+
+fn read_line(line: Str) -> Line fails Problem {
   (helper, helped, count) = match cells(line) {
-    [] => return
+    [] => return :blank
     [first, second] => (first, second, "1")
     [first, second, third] => (first, second, third)
     else => fail Problem { reason: "Write it like this: Ada, Ben, 3" }
@@ -30,7 +92,7 @@ fn record_line(edit grown: Street, line: Str) fails Problem {
   times = Times.of(count.to_int() else 0)
     else fail Problem { reason: "“{count}” isn't a number from 1 to {street.max_favors}." }
 
-  _ = grown.record(helper, helped, times) catch refusal { fail Problem { reason: refusal.message } }
+  :entry(Entry { helper, helped, times })
 }
 
 // A spreadsheet pads its rows with empty cells, which are left off.

@@ -23,3 +23,59 @@ test "a bad line is reported by its number, counting blank ones" {
   )
   expect add_to(Street(), "Ada, Ben\n\n{line}") fails BadLine { number: 3, .. }
 }
+
+test "the first bad line is reported, whether it's refused or can't be read" {
+  list = each("Ada, ada\nAda", "Ada\nAda, ada")
+  expect add_to(Street(), list) fails BadLine { number: 1, .. }
+}
+
+test "a list may fill the street, and is refused at the line that overfills it" {
+  expect add_to(Street(), "Ada, Ben, 998\nBen, Ada").favors.size == 999
+  expect add_to(Street(), "Ada, Ben, 998\nBen, Ada\nBen, Ada") fails BadLine { number: 3, .. }
+
+  pairs = List.filled_by(12, i => "Giver {i}, Taker {i}").join("\n")
+  expect add_to(Street(), pairs).names.size == 24
+  expect add_to(Street(), "{pairs}\nGiver 0, Zed") fails BadLine { number: 13, .. }
+}
+
+table Spelling | name: Str | cell: Str {
+  plain        | "Ada"     | "Ada"
+  padded       | "ADA"     | " ADA "
+  two_words    | "Jo Ann"  | "Jo  Ann"
+  one_word     | "Joann"   | "Joann"
+  quoted       | "Li, J"   | `"Li, J"`
+  numeral      | "12"      | "12"
+}
+
+table Separator | mark: Str {
+  comma         | ","
+  semicolon     | ";"
+  tab           | "\t"
+}
+
+type Count = Int where 1 <= it <= 12
+
+data Row {
+  helper: Spelling,
+  helped: Spelling,
+  count: Count?,
+  separator: Separator,
+  is_padded: Bool,
+}
+
+test "pasting a list does what entering its rows one by one does" (rows: List<Row>) {
+  var entered = Street(), list = ""
+  for i, row in rows {
+    count = row.count.map(number => "{number}") else ""
+    list += [row.helper.cell, row.helped.cell, count].join(row.separator.mark)
+    list += if row.is_padded { "{row.separator.mark}\r\n" } else { "\n" }
+
+    _ = entered.record(row.helper.name, row.helped.name, row.count else 1) catch refusal {
+      expect add_to(Street(), list) fails BadLine { number: i + 1, reason: refusal.message }
+      return
+    }
+
+    pasted = add_to(Street(), list)
+    expect pasted == entered and pasted.names.keys() == entered.names.keys()
+  }
+}

@@ -98,7 +98,7 @@ spec fn Street.is_new(self, typed: Str) -> Bool {
 }
 
 // An entry needs two different names, and room for its beads and its newcomers.
-spec fn Street.accepts(self, helper: Str, helped: Str, times: Times) -> Bool {
+pub spec fn Street.accepts(self, helper: Str, helped: Str, times: Times) -> Bool {
   is_name(single_spaced(helper))
     and is_name(single_spaced(helped))
     and unicode.name_key(single_spaced(helper)) != unicode.name_key(single_spaced(helped))
