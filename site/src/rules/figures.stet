@@ -13,6 +13,10 @@ pub Standing is fields.Fields
 
 pub fn tally(plan: Lifting, lifted: Int, done: Favor) -> Tally {
   require 0 <= lifted <= plan.necklaces.size
+  claim result.times == plan.strings[0].count_of(done)
+  claim result.hanging == plan.strings[lifted].count_of(done)
+  claim result.in_necklaces
+    == plan.necklaces[..lifted].sum(each => if each.round.has(done) { each.laps } else { 0 })
   claim result.in_necklaces + result.hanging == result.times
 
   Tally {
@@ -24,6 +28,10 @@ pub fn tally(plan: Lifting, lifted: Int, done: Favor) -> Tally {
 
 pub fn standing(plan: Lifting, lifted: Int, neighbor: Neighbor) -> Standing {
   require 0 <= lifted <= plan.necklaces.size
+  claim result.gave == plan.strings[0].map(each => each.helper).count_of(neighbor)
+  claim result.received == plan.strings[0].map(each => each.helped).count_of(neighbor)
+  claim result.gave_hanging == plan.strings[lifted].map(each => each.helper).count_of(neighbor)
+  claim result.received_hanging == plan.strings[lifted].map(each => each.helped).count_of(neighbor)
   claim result.gave - result.received == result.gave_hanging - result.received_hanging
 
   (all, hanging) = (plan.strings[0], plan.strings[lifted])

@@ -6,3 +6,10 @@ pub fn favors(shorthand: Str) -> List<Favor> {
     .list()
     .map(pair => Favor { helper: Int(pair[0] - 'a'), helped: Int(pair[1] - 'a') })
 }
+
+// With only five neighbors, generated favors often make loops.
+pub type Few = Int where 0 <= it < 5
+
+pub fn among_few(pairs: [(Few, Few)]) -> List<Favor> {
+  pairs.map(((helper, helped)) => Favor { helper, helped })
+}

@@ -1,4 +1,4 @@
-import ./helpers { favors }
+import ./helpers { Few, among_few, favors }
 
 test "an empty street has no necklaces" { expect lift_all([]).necklaces.is_empty() }
 
@@ -13,12 +13,6 @@ test "one string can give beads to several necklaces, and keep some" {
   expect lifting.necklaces.map(each => each.round)
     == [favors("ab ba"), favors("ab bc ca"), favors("ab bc cd da")]
   expect lifting.strings[3] == favors("ab")
-}
-
-type Few = Int where 0 <= it < 5
-
-fn among_few(pairs: [(Few, Few)]) -> List<Favor> {
-  pairs.map(((helper, helped)) => Favor { helper, helped })
 }
 
 test "the order in which favors are entered doesn't change the necklaces" (

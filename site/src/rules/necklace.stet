@@ -15,7 +15,11 @@ pub type Necklace {
   // Everyone gets back from a necklace just what they put into it.
   claim every neighbor: Neighbor { balance(@beads, neighbor) == 0 }
 
-pub fn copies(favors: [Favor], favor: Favor) -> Int { favors.count(other => other == favor) }
+pub fn copies(favors: [Favor], favor: Favor) -> Int {
+  claim result == favors.count_of(favor)
+
+  favors.count(other => other == favor)
+}
 
 pub spec fn visits_each_once(round: [Favor]) -> Bool {
   every later in 0..round.size {
