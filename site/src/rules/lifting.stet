@@ -10,6 +10,8 @@ pub type Lifting { pub readonly necklaces: List<Necklace>, pub readonly strings:
   claim every n in 0..@strings.size { has_every_bead(@strings[0], @necklaces[..n], @strings[n]) }
   // Each necklace follows real favors, and no shorter loop was there to be taken.
   claim every n in 0..@necklaces.size { is_shortest(@necklaces[n].round, @strings[n]) }
+  // A necklace goes round as many times as it can, so it leaves one of its strings bare.
+  claim every n in 0..@necklaces.size { not is_among(@necklaces[n].round, @strings[n + 1]) }
   // Lifting never changes anyone's favors given minus favors received.
   claim every n in 0..@strings.size { has_same_balances(@strings[0], @strings[n]) }
 
@@ -20,6 +22,27 @@ pub fn lift_all(favors: [Favor]) -> Lifting {
   var lifting = Lifting { necklaces: [], strings: [favors] }
   loop {
     if not lifting.lift_next() { return lifting }
+  }
+}
+
+// No loop comes up twice, from whichever neighbor it's read, and none waits behind a longer one.
+pub proof fn later_necklaces_are_new_and_no_shorter(plan: Lifting, earlier: Int, later: Int) {
+  require 0 <= earlier < later < plan.necklaces.size
+  claim not is_among(plan.necklaces[earlier].round, plan.necklaces[later].round)
+  claim plan.necklaces[earlier].round.size <= plan.necklaces[later].round.size
+
+  no_bead_comes_back(plan, earlier, later)
+  no_bead_comes_back(plan, earlier + 1, later)
+  prove is_among(plan.necklaces[later].round, plan.strings[earlier + 1])
+  prove is_among(plan.necklaces[later].round, plan.strings[earlier])
+}
+
+proof fn no_bead_comes_back(plan: Lifting, earlier: Int, later: Int) {
+  require 0 <= earlier <= later <= plan.necklaces.size
+  claim is_among(plan.strings[later], plan.strings[earlier])
+
+  prove every favor: Favor {
+    copies(plan.strings[later], favor) <= copies(plan.strings[earlier], favor)
   }
 }
 

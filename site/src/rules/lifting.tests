@@ -15,6 +15,11 @@ test "one string can give beads to several necklaces, and keep some" {
   expect lifting.strings[3] == favors("ab")
 }
 
+test "a loop that can be gone round three times is one necklace" {
+  lifting = lift_all(favors("ab bc ca bc ca ab ca ab bc ab"))
+  expect lifting.necklaces.map(each => (each.round, each.laps)) == [(favors("ab bc ca"), 3)]
+}
+
 test "the order in which favors are entered doesn't change the necklaces" (
   pairs: List<(Few, Few)>,
 ) {
