@@ -18,9 +18,13 @@ pub type Lifting { pub readonly necklaces: List<Necklace>, pub readonly strings:
 pub fn lift_all(favors: [Favor]) -> Lifting {
   claim result.strings[0] == favors
   claim has_no_loop(result.strings[result.necklaces.size])
+  claim terminates
+  claim never panics
 
   var lifting = Lifting { necklaces: [], strings: [favors] }
   loop {
+    decreases lifting.strings[lifting.necklaces.size].size
+
     if not lifting.lift_next() { return lifting }
   }
 }
@@ -50,6 +54,9 @@ proof fn no_bead_comes_back(plan: Lifting, earlier: Int, later: Int) {
 fn Lifting.lift_next(edit self) -> Bool {
   claim @strings[0] == old @strings[0]
   claim result or has_no_loop(@strings[@necklaces.size])
+  claim if result {
+    @strings[@necklaces.size].size < old @strings[@necklaces.size].size
+  }
 
   var hanging = @strings[@necklaces.size]
   round = shortest_loop(distinct(hanging)) else return false

@@ -54,11 +54,17 @@ fn shortest_routes(start: Neighbor, favors: [Favor]) -> Routes {
 
   var routes = Routes()
   loop {
+    // Each pass but the last reaches someone new, or else shortens a route.
+    decreases (max_neighbors - routes.size, total_length(routes))
     invariant are_real(routes, start, favors)
 
+    spec before = routes
     var is_settled = true
     for i, favor in favors {
       invariant are_real(routes, start, favors)
+      invariant routes.size > before.size
+        or (routes.size == before.size
+          and total_length(routes) + Int(not is_settled) <= total_length(before))
       invariant if is_settled {
         every seen in favors[..i] { is_no_shortcut(seen, routes, start) }
       }
@@ -67,6 +73,7 @@ fn shortest_routes(start: Neighbor, favors: [Favor]) -> Routes {
       is_settled = false
     }
 
+    proof pigeonhole_in_range(routes.keys(), neighbor => neighbor, 0, max_neighbors)
     if is_settled { return routes }
   }
 }
@@ -81,6 +88,8 @@ fn shortcut(favor: Favor, routes: Routes, start: Neighbor) -> List<Favor>? {
 spec fn are_real(routes: Routes, start: Neighbor, favors: [Favor]) -> Bool {
   every end, route in routes { leads(route, start, end) and is_among(route, favors) }
 }
+
+spec fn total_length(routes: Routes) -> Int { routes.values().sum(route => route.size) }
 
 spec fn reaches(routes: Routes, neighbor: Neighbor, steps: Int) -> Bool {
   routes.get(neighbor) is some(route) and route.size <= steps

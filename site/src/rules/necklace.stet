@@ -37,10 +37,13 @@ pub fn lift(round: [Favor], edit hanging: List<Favor>) -> Necklace {
 
   claim every neighbor: Neighbor { balance(hanging, neighbor) == balance(old hanging, neighbor) }
   claim not is_among(round, hanging)
+  claim hanging.size < old hanging.size
 
   prove every favor: Favor { copies(round, favor) == Int(round.has(favor)) }
   var beads = List<Favor>(), laps = 0
   while round.all(favor => hanging.has(favor)) {
+    decreases hanging.size
+    invariant hanging.size + laps <= old hanging.size
     invariant laps >= 1 or (laps == 0 and is_among(round, hanging))
 
     // A lap only moves beads from the strings to the necklace.
@@ -74,7 +77,10 @@ fn take_one_of_each(round: [Favor], edit hanging: List<Favor>) {
     balance(hanging, neighbor) == balance(old hanging, neighbor) - balance(round, neighbor)
   }
 
+  claim hanging.size == old hanging.size - round.size
+
   for i, taken in round {
+    invariant hanging.size == old hanging.size - i
     invariant every favor: Favor {
       copies(hanging, favor) == copies(old hanging, favor) - Int(round[..i].has(favor))
     }
