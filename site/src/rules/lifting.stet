@@ -2,6 +2,7 @@
 import ./favor { Favor, Neighbor, balance, is_among, is_loop }
 import ./loops { shortest_loop }
 import ./necklace { Necklace, copies, visits_each_once }
+import ./ties { is_in_reading_order, wins_ties }
 
 // `strings[n]` has the beads that still hang between the balconies once n necklaces are up.
 pub type Lifting { pub readonly necklaces: List<Necklace>, pub readonly strings: List<List<Favor>> }
@@ -10,6 +11,7 @@ pub type Lifting { pub readonly necklaces: List<Necklace>, pub readonly strings:
   claim every n in 0..@strings.size { has_every_bead(@strings[0], @necklaces[..n], @strings[n]) }
   // Each necklace follows real favors, and no shorter loop was there to be taken.
   claim every n in 0..@necklaces.size { is_shortest(@necklaces[n].round, @strings[n]) }
+  claim every n in 0..@necklaces.size { wins_ties(@necklaces[n].round, @strings[n]) }
   // A necklace goes round as many times as it can, so it leaves one of its strings bare.
   claim every n in 0..@necklaces.size { not is_among(@necklaces[n].round, @strings[n + 1]) }
   // Lifting never changes anyone's favors given minus favors received.
@@ -60,6 +62,7 @@ fn Lifting.lift_next(edit self) -> Bool {
 
   var hanging = @strings[@necklaces.size]
   round = shortest_loop(distinct(hanging)) else return false
+  proof ties.only_strings_count(round, distinct(hanging), hanging)
   proof shortest_has_no_detour(round, hanging)
   @necklaces.push(necklace.lift(round, edit hanging))
   @strings.push(hanging)
@@ -69,6 +72,7 @@ fn Lifting.lift_next(edit self) -> Bool {
 // One favor for each string. They're sorted, so that ties don't depend on what was entered first.
 pub fn distinct(favors: [Favor]) -> List<Favor> {
   claim every favor: Favor { result.has(favor) == favors.has(favor) }
+  claim is_in_reading_order(result)
 
   Set.of(favors).keys().sorted()
 }
