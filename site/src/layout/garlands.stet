@@ -18,8 +18,12 @@ pub data Flight { garland: Garland = Garland {}, left_behind: List<Strand> = [] 
 
 // The favors go clockwise from the top.
 pub fn aloft(necklace: Necklace, hoop: Hoop) -> Garland {
+  claim result.shows(necklace.round, necklace.laps)
+
   var garland = Garland {}
   for i, favor in necklace.round {
+    invariant garland.shows(necklace.round[..i], necklace.laps)
+
     line = arc(necklace, i, hoop, 0.0)
     garland.add(Strand(favor, line.cord, line.seats(necklace.laps)), charm_radius(necklace, hoop))
   }
@@ -37,8 +41,20 @@ pub fn rise(
   spin: F64,
   height: F64,
 ) -> Flight {
+  claim result.garland.shows(necklace.round, necklace.laps)
+  claim every favor: Favor {
+    beads_for(favor, result.left_behind)
+      == if necklace.round.has(favor) { hanging.count_of(favor) - necklace.laps } else { 0 }
+  }
+
   var flight = Flight {}
   for i, favor in necklace.round {
+    invariant flight.garland.shows(necklace.round[..i], necklace.laps)
+    invariant every other: Favor {
+      beads_for(other, flight.left_behind)
+        == if necklace.round[..i].has(other) { hanging.count_of(other) - necklace.laps } else { 0 }
+    }
+
     (low, high) = (strings.drape(favor, homes), arc(necklace, i, hoop, spin))
     before = low.seats(copies(hanging, favor))
     staying = before.size - necklace.laps
@@ -53,6 +69,16 @@ pub fn rise(
   }
 
   flight
+}
+
+// It has a strand for each favor of the round, in order, with a bead for each lap.
+spec fn Garland.shows(self, round: [Favor], laps: Int) -> Bool {
+  @strands.size == round.size
+    and every i, strand in @strands { strand.favor == round[i] and strand.beads.size == laps }
+}
+
+spec fn beads_for(favor: Favor, strands: [Strand]) -> Int {
+  strands.sum(strand => if strand.favor == favor { strand.beads.size } else { 0 })
 }
 
 fn Garland.add(edit self, take strand: Strand, radius: F64) {

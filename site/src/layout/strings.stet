@@ -48,6 +48,14 @@ fn sag(from: House, to: House, homes: [House]) -> F64 {
 }
 
 pub fn hang(hanging: [Favor], homes: [House]) -> List<Strand> {
+  // Each string is laid out once, with a bead for each of its favors.
+  claim every favor in hanging { result.any(strand => strand.favor == favor) }
+  claim every later in 0..result.size {
+    every earlier in 0..later { result[earlier].favor != result[later].favor }
+  }
+
+  claim every strand in result { strand.beads.size == hanging.count_of(strand.favor) }
+
   distinct(hanging).map(favor => {
     line = drape(favor, homes)
     Strand(favor, line.cord, line.seats(copies(hanging, favor)))
