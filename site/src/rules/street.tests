@@ -1,4 +1,5 @@
 import ./helpers { favors }
+import ./link
 
 fn three_neighbors() -> Street {
   var street = Street()
@@ -91,4 +92,102 @@ test "a saved street is refused unless its names could have been typed in" {
   expect saved_with(["\u{200b}"]) is none
   expect saved_with(["Jo Ann", "Jo  Ann"]) is none
   expect saved_with(["Twenty-one characters"]) is none
+}
+
+test "a refusal quotes the limit that's in force" {
+  expect Refusal.long_name.message.contains(" {max_name_length} ")
+  expect Refusal.no_house.message.contains(" {max_neighbors} ")
+  expect Refusal.no_beads.message.contains(" {max_favors} ")
+}
+
+// The rest is a plain model of a street. Its people are cases, so it has no names to match.
+table Person | tidy: Str | sloppy: Str {
+  ada        | "Ada"     | " Ada\t"
+  jo_ann     | "Jo Ann"  | "Jo\u{a0} Ann"
+  joann      | "Joann"   | "Joann "
+  oz         | "Öz"      | "\u{feff}Öz"
+}
+
+type Step =
+  | enter(Person, Person, Times)
+  | take_back(Person, Person)
+  | cut(Person, Person)
+  | rename(Person, Person)
+  | remove(Person)
+
+data Resident { turn: Neighbor, person: Person }
+data Model { houses: List<Resident> = [], beads: List<Favor> = [] }
+
+fn Model.turn(self, person: Person) -> Neighbor? {
+  @houses.first_where(house => house.person == person)?.turn
+}
+
+fn Model.between(self, helper: Person, helped: Person) -> Favor? {
+  Favor { helper: try @turn(helper), helped: try @turn(helped) }
+}
+
+fn Model.welcome(edit self, person: Person) -> Neighbor {
+  if @turn(person) is some(known) { return known }
+  var turn = 0
+  while @houses.any(house => house.turn == turn) { turn += 1 }
+  @houses.push(Resident { turn, person })
+  turn
+}
+
+fn take_step(step: Step, edit street: Street, edit model: Model) {
+  match step {
+    :enter(from, to, times) => if from == to {
+      expect street.record(from.sloppy, unicode.upper(to.tidy), times) fails Refusal.same_neighbor
+    } else if model.beads.size + times > 999 {
+      expect street.record(from.sloppy, to.sloppy, times) fails Refusal.no_beads
+    } else {
+      _ = street.record(from.sloppy, to.sloppy, times)
+      done = Favor { helper: model.welcome(from), helped: model.welcome(to) }
+      model.beads.grow_by(times, done)
+    }
+    :take_back(from, to) => {
+      done = model.between(from, to) else return
+      street.take_back(done)
+      _ = model.beads.remove(model.beads.find(done) else return)
+    }
+    :cut(from, to) => {
+      done = model.between(from, to) else return
+      street.cut_string(done)
+      model.beads.retain(bead => bead != done)
+    }
+    :rename(from, to) => {
+      turn = model.turn(from) else return
+      if from != to and model.turn(to) is not none {
+        expect street.set_name(turn, unicode.upper(to.sloppy)) fails Refusal.name_taken
+        return
+      }
+
+      street.set_name(turn, to.sloppy)
+      for edit house in model.houses {
+        if house.turn == turn { house.person = to }
+      }
+    }
+    :remove(person) => {
+      turn = model.turn(person) else return
+      street.move_out(turn)
+      model.houses.retain(house => house.turn != turn)
+      model.beads.retain(bead => bead.helper != turn and bead.helped != turn)
+    }
+  }
+}
+
+test "after any changes, a street, its save and its link agree with a plain model" (
+  steps: List<Step>,
+) {
+  var street = Street(), model = Model {}
+  for step in steps {
+    take_step(step, edit street, edit model)
+    saved = json.decode<Street>(json.encode(street))
+    linked = link.read_street(link.write(street)) else panic("the link was refused")
+    for found in [street, saved, linked] {
+      expect found.names.keys() == model.houses.map(house => house.turn)
+      expect found.names.values() == model.houses.map(house => Text(house.person.tidy))
+      expect found.favors.sorted() == model.beads.sorted()
+    }
+  }
 }
