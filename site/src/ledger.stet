@@ -50,6 +50,8 @@ pub fn step_forward() {
 
 fn change<R: Owned, E>(make_change: pure fn(edit Street) -> R fails E) -> R fails E {
   (before, outcome) = @saved.change(it => (copy it, make_change(edit it)))
-  if before != @street { @history.record(before) }
+
+  // `!=` doesn't see the order of the houses.
+  if before != @street or before.names.keys() != @street.names.keys() { @history.record(before) }
   outcome
 }

@@ -17,6 +17,37 @@ test "a favor can be undone and redone, by button or by key" {
   expect bead_count(tab) == 66
 }
 
+test "a refused entry is no step to undo, and a new change ends Redo" {
+  tab = open_street()
+  hang(tab, "Ada", "Jun")
+  hang(tab, "Kai", "kai")
+  tab.click("Undo")
+  expect bead_count(tab) == 62 and tab.is_disabled("Undo")
+  tab.click("One more from Ada to Ben")
+  expect tab.is_disabled("Redo")
+}
+
+test "Undo goes back 200 changes, and what it restores is saved" {
+  set_time_limit(2m)
+  tab = open_street()
+  tab.click("New street")
+  hang(tab, "Uma", "Vic")
+  for _ in 0..100 {
+    tab.click("One more from Uma to Vic")
+    tab.click("One fewer from Uma to Vic")
+  }
+
+  for _ in 0..200 {
+    expect not tab.is_disabled("Undo")
+    tab.click("Undo")
+  }
+
+  expect tab.is_disabled("Undo") and bead_count(tab) == 1
+  tab.click("Redo")
+  tab.reload()
+  expect bead_count(tab) == 2 and tab.is_disabled("Undo")
+}
+
 test "two tabs add to one street, and neither can undo the other's work" {
   (first, second) = (open_street(), open_street())
   first.click("Lift the necklaces")

@@ -34,3 +34,22 @@ test "a link that was cut short says so, and changes nothing" {
   expect friend.is_visible("That link is damaged, or was cut short.")
   expect bead_count(friend) == 62
 }
+
+test "a link that only puts the houses in another order can be undone too" {
+  tab = open_street()
+  tab.click("New street")
+  hang(tab, "Uma", "Vic")
+  tab.click("Share")
+  copied = tab.copied() else panic("nothing was copied")
+
+  tab.click("Given and received")
+  tab.click("Change Uma")
+  tab.click("Remove, with their favors")
+  hang(tab, "Uma", "Vic")
+
+  again = open_street(address: "/#{copied.cut('#').1 else panic("the link has no street")}")
+  again.click("Replace it")
+  expect names(again) == "Uma Vic" and not again.is_disabled("Undo")
+  again.click("Undo")
+  expect names(again) == "Vic Uma"
+}
