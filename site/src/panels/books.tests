@@ -1,4 +1,4 @@
-import test_tabs { BrowserTab, css, role }
+import test_tabs { BrowserTab, css, role, wait }
 import ../helpers { bead_count, beads_in, lift_everything, names, open_street }
 
 with test_tabs
@@ -39,6 +39,23 @@ test "lifting changes what's on the strings, but nobody's given minus received" 
   expect column(tab, 4) == "0 1 3 3 1 3 0 2 0"
   expect column(tab, 5) == "0 0 0 4 0 1 2 1 5"
   expect column(tab, 6) == balances
+}
+
+test "while the second necklace rises, the tables count only the first" {
+  tab = open_street()
+  tab.click("Lift the necklaces")
+  wait(3s)
+  expect column(tab, 4) == "0 0 0 0 0 0 4 0 4 0 0 0 0 0 0 0 0"
+  tab.click(role(:tab, "Given and received"))
+  expect column(tab, 4) == "5 6 8 5 5 7 6 8 4"
+}
+
+test "one fewer works on beads that are in a necklace, and stops at the last one" {
+  tab = open_street()
+  lift_everything(tab)
+  expect not tab.is_disabled("One fewer from Ben to Dev")
+  tab.click("One fewer from Greta to Ada")
+  expect bead_count(tab) == 61 and tab.is_disabled("One fewer from Greta to Ada")
 }
 
 test "a row's buttons change its string and no other" {
