@@ -22,8 +22,6 @@ pub fn aloft(necklace: Necklace, hoop: Hoop) -> Garland {
 
   var garland = Garland {}
   for i, favor in necklace.round {
-    invariant garland.shows(necklace.round[..i], necklace.laps)
-
     line = arc(necklace, i, hoop, 0.0)
     garland.add(Strand(favor, line.cord, line.seats(necklace.laps)), charm_radius(necklace, hoop))
   }
@@ -49,7 +47,6 @@ pub fn rise(
 
   var flight = Flight {}
   for i, favor in necklace.round {
-    invariant flight.garland.shows(necklace.round[..i], necklace.laps)
     invariant every other: Favor {
       beads_for(other, flight.left_behind)
         == if necklace.round[..i].has(other) { hanging.count_of(other) - necklace.laps } else { 0 }

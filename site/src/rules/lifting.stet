@@ -37,7 +37,6 @@ pub proof fn later_necklaces_are_new_and_no_shorter(plan: Lifting, earlier: Int,
   claim not is_among(plan.necklaces[earlier].round, plan.necklaces[later].round)
   claim plan.necklaces[earlier].round.size <= plan.necklaces[later].round.size
 
-  no_bead_comes_back(plan, earlier, later)
   no_bead_comes_back(plan, earlier + 1, later)
   prove is_among(plan.necklaces[later].round, plan.strings[earlier + 1])
   prove is_among(plan.necklaces[later].round, plan.strings[earlier])
@@ -46,10 +45,6 @@ pub proof fn later_necklaces_are_new_and_no_shorter(plan: Lifting, earlier: Int,
 proof fn no_bead_comes_back(plan: Lifting, earlier: Int, later: Int) {
   require 0 <= earlier <= later <= plan.necklaces.size
   claim is_among(plan.strings[later], plan.strings[earlier])
-
-  prove every favor: Favor {
-    copies(plan.strings[later], favor) <= copies(plan.strings[earlier], favor)
-  }
 }
 
 // Returns false if there's no loop left.

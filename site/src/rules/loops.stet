@@ -30,10 +30,6 @@ pub fn shortest_loop(favors: [Favor]) -> List<Favor>? {
       }
     }
 
-    invariant if best is some(found) and is_in_reading_order(favors) {
-      is_first_all_along(found, favors)
-    }
-
     round = shortest_loop_from(start, favors) else continue
     if best is some(earlier) and earlier.size <= round.size { continue }
     best = round
@@ -221,14 +217,6 @@ proof fn no_chain_gets_ahead(
         and is_among(chain, favors) {
       reaches(routes, chain[chain.size - 1].helped, chain.size)
     }
-  } by {
-    last = chain.size - 1
-    if last > 0 and not is_followed(chain, favors, reading, i) {
-      prove chain[last] == favors[i]
-      prove is_followed(chain[..last], favors, reading, i)
-      prove leads(chain[..last], start, favors[i].helper) and is_among(chain[..last], favors)
-      prove reaches(known, favors[i].helper, last)
-    }
   }
 }
 
@@ -254,7 +242,6 @@ proof fn routes_stay_first(
   } by {
     if is_shortcut(route, favors[i], known) {
       prove is_followed(route, favors, reading, i + 1)
-      prove is_first(route, favors)
       prove is_first_all_along(route[..route.size - 1], favors)
     }
   }

@@ -80,7 +80,6 @@ fn take_one_of_each(round: [Favor], edit hanging: List<Favor>) {
   claim hanging.size == old hanging.size - round.size
 
   for i, taken in round {
-    invariant hanging.size == old hanging.size - i
     invariant every favor: Favor {
       copies(hanging, favor) == copies(old hanging, favor) - Int(round[..i].has(favor))
     }

@@ -69,11 +69,6 @@ pub proof fn only_strings_count(round: [Favor], strings: [Favor], beads: [Favor]
   prove every other: [Favor] {
     if is_among(other, beads) { is_among(other, strings) }
   }
-
-  prove begins_earliest(round, strings) and is_first_all_along(round, strings)
-  prove every length in 1..=round.size { is_first(round[..length], beads) } by {
-    prove is_first(round[..length], strings)
-  }
 }
 
 // The rule leaves no choice to the code.
@@ -83,7 +78,8 @@ pub proof fn a_tie_has_one_winner(one: [Favor], other: [Favor], favors: [Favor])
   require one.size == other.size
   claim one == other
 
-  prove begins_earliest(one, favors) and begins_earliest(other, favors)
+  // Neither begins later than the other.
+  prove one[0].helper == other[0].helper
 
   first_chains_match(one, other, favors, one[0].helper, one[0].helper)
 }
@@ -101,8 +97,8 @@ proof fn first_chains_match(
   claim one == other
 
   last = one.size - 1
-  prove is_first(one[..one.size], favors) and is_first(other[..other.size], favors)
-  prove not ends_sooner(one, other) and not ends_sooner(other, one)
+
+  // Neither ends sooner than the other, so they end with the same string.
   prove one[last] == other[last]
   if last > 0 {
     first_chains_match(one[..last], other[..last], favors, from, one[last].helper)
