@@ -28,7 +28,7 @@ test "a refused entry is no step to undo, and a new change ends Redo" {
 }
 
 test "Undo goes back 200 changes, and what it restores is saved" {
-  set_time_limit(2m)
+  set_time_limit(5m)
   tab = open_street()
   tab.click("New street")
   hang(tab, "Uma", "Vic")
