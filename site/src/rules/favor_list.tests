@@ -6,6 +6,16 @@ test "lines may use commas, semicolons or tabs, and leave out a count of one" {
   expect read.favors == favors("ab ab bc cd da")
 }
 
+test "a quoted name may have a space beside it or a semicolon in it, and a nickname keeps its quotes" {
+  (line, helper, helped) = each(
+    (`Ada, "Smith, J"`, "Ada", "Smith, J"),
+    (`"Smith, J" , Ada`, "Smith, J", "Ada"),
+    (`Ada,"Li; J"`, "Ada", "Li; J"),
+    ("Rob \"Bob\" Li\tAda", `Rob "Bob" Li`, "Ada"),
+  )
+  expect add_to(Street(), line).names.values() == [helper, helped]
+}
+
 test "a list is added to the favors that are there" {
   expect add_to(add_to(Street(), "Ada, Ben"), "Ben, Ada").favors == favors("ab ba")
 }
