@@ -48,13 +48,34 @@ test "a list may fill the street, and is refused at the line that overfills it" 
   expect add_to(Street(), "{pairs}\nGiver 0, Zed") fails BadLine { number: 13, .. }
 }
 
-table Spelling | name: Str | cell: Str {
-  plain        | "Ada"     | "Ada"
-  padded       | "ADA"     | " ADA "
-  two_words    | "Jo Ann"  | "Jo  Ann"
-  one_word     | "Joann"   | "Joann"
-  quoted       | "Li, J"   | `"Li, J"`
-  numeral      | "12"      | "12"
+table Glyph | text: Str {
+  letter    | "é"
+  space     | " "
+  comma     | ","
+  semicolon | ";"
+  quote     | `"`
+}
+
+// Any name can go between quotation marks, with its own doubled.
+test "a name that the form takes can be pasted in quotes, in either column" (glyphs: List<Glyph>) {
+  (mark, gap) = (each(",", ";", "\t"), each("", " "))
+  name = "Jo" + glyphs[..min(glyphs.size, 18)].map(glyph => glyph.text).join("")
+  quoted = "{gap}\"{name.replace("\"", "\"\"")}\"{gap}"
+
+  var entered = Street()
+  _ = entered.record(name, "Ada", 1)
+  _ = entered.record("Ada", name, 2)
+  expect add_to(Street(), "{quoted}{mark}Ada\nAda{mark}{quoted}{mark}2") == entered
+}
+
+table Spelling | name: Str    | cell: Str {
+  plain        | "Ada"        | "Ada"
+  padded       | "ADA"        | " ADA "
+  two_words    | "Jo Ann"     | "Jo  Ann"
+  one_word     | "Joann"      | "Joann"
+  quoted       | "Li, J"      | `"Li, J"`
+  nickname     | `Al "Bo" Li` | `Al "Bo" Li`
+  numeral      | "12"         | "12"
 }
 
 table Separator | mark: Str {
