@@ -95,14 +95,36 @@ fn read_line(line: Str) -> Line fails Problem {
   :entry(Entry { helper, helped, times })
 }
 
+const stray_quote = "It has a stray quotation mark."
+const leniency = csv.Leniency { quotes: :allow_stray, trim_around_quotes: true }
+
 // A spreadsheet pads its rows with empty cells, which are left off.
 fn cells(line: Str) -> List<Text> fails Problem {
-  separator: csv.Separator = if line.has('\t') { '\t' } else if line.has(';') { ';' } else { ',' }
-  rows = csv.rows(line, separator) catch _ {
-    fail Problem { reason: "It has a stray quotation mark." }
+  outline = mask_quotes(line)
+  separator: csv.Separator = if outline.has('\t') {
+    '\t'
+  } else if outline.has(';') {
+    ';'
+  } else {
+    ','
+  }
+
+  rows = csv.rows(csv.repair(line, separator, leniency), separator) catch _ {
+    fail Problem { reason: stray_quote }
   }
 
   var found: List<Text> = rows.flat_map(row => row.map(cell => Text(unicode.trim(cell))))
+
+  // Quotes in the middle of a name don't keep it whole, so it may have been cut in two.
+  if found.size > outline.split(separator).list().size { fail Problem { reason: stray_quote } }
+
   while found.last() == "" { _ = found.pop() }
   found
+}
+
+// Puts a letter in place of each quoted part, since a mark in there is no separator.
+fn mask_quotes(line: Str) -> Text fails Problem {
+  parts = line.split('"').list()
+  if parts.size % 2 == 0 { fail Problem { reason: stray_quote } }
+  List.filled_by(parts.size, i => if i % 2 == 0 { Text(parts[i]) } else { "x" }).join("")
 }

@@ -30,6 +30,8 @@ test "a bad line is reported by its number, counting blank ones" {
     "Ada, ada",
     ", Ben",
     "\"Ada, Ben",
+    "Ada, Ben\"\tCleo",
+    `Al "Bo, Jr" Li, 3`,
   )
   expect add_to(Street(), "Ada, Ben\n\n{line}") fails BadLine { number: 3, .. }
 }
