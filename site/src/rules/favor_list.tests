@@ -16,6 +16,15 @@ test "a quoted name may have a space beside it or a semicolon in it, and a nickn
   expect add_to(Street(), line).names.values() == [helper, helped]
 }
 
+test "a tab that lines up a column after a comma is only a space" {
+  read = add_to(Street(), each("Ada, Ben,\t3", "Ada,\tBen,\t3", "Ada, Ben, 3\t", "\tAda, Ben, 3"))
+  expect read.names.values() == ["Ada", "Ben"] and read.favors == favors("ab ab ab")
+}
+
+test "a line that changes its separator before the count is refused" {
+  expect add_to(Street(), each("Ada\tBen, 3", "Ada; Ben, 3", "Ada, Ben\t3")) fails BadLine { .. }
+}
+
 test "a list is added to the favors that are there" {
   expect add_to(add_to(Street(), "Ada, Ben"), "Ben, Ada").favors == favors("ab ba")
 }
