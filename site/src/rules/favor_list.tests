@@ -121,3 +121,30 @@ test "pasting a list does what entering its rows one by one does" (rows: List<Ro
     expect pasted == entered and pasted.names.keys() == entered.names.keys()
   }
 }
+
+const gaps: List<Text> = [", ", ";", "\t", ",\t", "\t;"]
+
+test "however a line mixes its separators, it's read as it was meant or else refused" (
+  helper: Spelling,
+  helped: Spelling,
+  count: Count?,
+) {
+  (first_gap, second_gap) = (gaps[each(0..gaps.size)], gaps[each(0..gaps.size)])
+  ending = count.map(number => "{second_gap}{number}") else ""
+  line = "{each("", "\t")}{helper.cell}{first_gap}{helped.cell}{ending}{each("", "\t", ",", ";")}"
+  pasted = add_to(Street(), line) catch _ { return }
+
+  var entered = Street()
+  _ = entered.record(helper.name, helped.name, count else 1)
+  expect pasted == entered
+}
+
+test "a spreadsheet's row is read by its columns, and refused if it lacks a name" {
+  (helper, helped) = (each("", "Ada", "Smith, J", "Li; J"), each("", "Ben", "Ito, K", "Wu; K"))
+  row = "{helper}\t{helped}{each("", "\t", "\t1")}"
+  if helper != "" and helped != "" {
+    expect add_to(Street(), row).names.values() == [helper, helped]
+  } else if not row.is_blank() {
+    expect add_to(Street(), row) fails BadLine { .. }
+  }
+}
