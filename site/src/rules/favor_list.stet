@@ -101,14 +101,7 @@ const leniency = csv.Leniency { quotes: :allow_stray, trim_around_quotes: true }
 // A spreadsheet pads its rows with empty cells, which are left off.
 fn cells(line: Str) -> List<Text> fails Problem {
   outline = mask_quotes(line)
-  separator: csv.Separator = if outline.has('\t') {
-    '\t'
-  } else if outline.has(';') {
-    ';'
-  } else {
-    ','
-  }
-
+  separator = choose_separator(outline)
   rows = csv.rows(csv.repair(line, separator, leniency), separator) catch _ {
     fail Problem { reason: stray_quote }
   }
@@ -120,6 +113,33 @@ fn cells(line: Str) -> List<Text> fails Problem {
 
   while found.last() == "" { _ = found.pop() }
   found
+}
+
+// A name may have a comma or a semicolon in it, so a line's strongest mark is its separator.
+fn choose_separator(outline: Str) -> csv.Separator fails Problem {
+  pieces = split_trimmed(outline, is_mark).filter(piece => not piece.is_empty())
+
+  // A tab beside another mark, or at either end, only lines things up. But "Smith, J" and a tab may
+  // be a spreadsheet's row with a name missing.
+  has_columns = split_trimmed(outline, c => c is ',' | ';').any(part => part.has('\t'))
+    or (pieces.size < 3 and (outline.starts_with("\t") or outline.ends_with("\t")))
+  separator: csv.Separator = if has_columns { '\t' } else if outline.has(';') { ';' } else { ',' }
+
+  // In "Ada; Ben, 3", Ada hardly helped someone called "Ben, 3".
+  is_entry_by_every_mark =
+    pieces.size == 2 or (pieces.size == 3 and pieces[2].to_float() is not none)
+  has_mark_in_cell = outline.split(separator).any(cell => unicode.trim(cell).chars.any(is_mark))
+  if is_entry_by_every_mark and has_mark_in_cell {
+    fail Problem { reason: "It mixes tabs, commas or semicolons. Keep to one of them." }
+  }
+
+  separator
+}
+
+fn is_mark(c: Char) -> Bool { c is '\t' | ';' | ',' }
+
+fn split_trimmed(text: Str, is_gap: fn(Char) -> Bool) -> List<Text> {
+  unicode.split_where(text, is_gap).map(part => Text(unicode.trim(part)))
 }
 
 // Puts a letter in place of each quoted part, since a mark in there is no separator.

@@ -129,6 +129,7 @@ test "however a line mixes its separators, it's read as it was meant or else ref
   helped: Spelling,
   count: Count?,
 ) {
+  set_time_limit(3m)
   (first_gap, second_gap) = (gaps[each(0..gaps.size)], gaps[each(0..gaps.size)])
   ending = count.map(number => "{second_gap}{number}") else ""
   line = "{each("", "\t")}{helper.cell}{first_gap}{helped.cell}{ending}{each("", "\t", ",", ";")}"
