@@ -88,3 +88,15 @@ test "a sound save is opened with its houses in their order" {
   tab.reload()
   expect names(tab) == "Jo Ann Joann" and bead_count(tab) == 1
 }
+
+// What another tab saved while this one was frozen, or in the back/forward cache.
+const missed = `{"names":[[0,"Uma"],[1,"Vic"]],"favors":[{"helper":0,"helped":1}]}`
+
+test "Undo doesn't erase a save that this tab never heard of" {
+  tab = open_street()
+  hang(tab, "Ada", "Jun")
+  tab.store(:local, "street", missed, is_heard: false)
+  tab.click("Undo")
+  tab.reload()
+  expect names(tab) == "Uma Vic"
+}
