@@ -92,11 +92,42 @@ test "a sound save is opened with its houses in their order" {
 // What another tab saved while this one was frozen, or in the back/forward cache.
 const missed = `{"names":[[0,"Uma"],[1,"Vic"]],"favors":[{"helper":0,"helped":1}]}`
 
-test "Undo doesn't erase a save that this tab never heard of" {
+test "neither Undo nor Redo erases a save that this tab never heard of" {
   tab = open_street()
   hang(tab, "Ada", "Jun")
-  tab.store(:local, "street", missed, is_heard: false)
+  hang(tab, "Ada", "Kai")
   tab.click("Undo")
+  tab.store(:local, "street", missed, is_heard: false)
+  tab.click(each("Undo", "Redo"))
   tab.reload()
   expect names(tab) == "Uma Vic"
+}
+
+test "a tab that comes back shows and offers just what one that heard every save does" {
+  last_step = each("One more from Ada to Ben", "Undo", "New street")
+  (frozen, awake) = (open_street(browser: "frozen"), open_street(browser: "awake"))
+  for tab in [frozen, awake] {
+    tab.click("One fewer from Ada to Ben")
+    tab.click(last_step)
+    if tab.is_visible("Replace it") { tab.click("Replace it") }
+    tab.hide()
+    tab.store(:local, "street", missed, is_heard: tab == awake)
+    tab.show()
+  }
+
+  wait(1s)
+  expect names(frozen) == "Uma Vic" and frozen.screen() == awake.screen()
+}
+
+test "coming back to a tab keeps its Undo, and changes that couldn't be saved" {
+  tab = open_street()
+  tab.set_storage_full(each(false, true))
+  hang(tab, "Ada", "Jun")
+  hang(tab, "Ada", "Kai")
+  tab.hide()
+  tab.show()
+  wait(1s)
+  expect names(tab).ends_with("Ines Jun Kai")
+  tab.click("Undo")
+  expect names(tab).ends_with("Ines Jun")
 }
