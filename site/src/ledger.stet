@@ -18,6 +18,14 @@ pub live plan = lift_all(@street.favors)
 pub live can_undo = @history.can_undo()
 pub live can_redo = @history.can_redo()
 
+// A tab that's frozen, or in the back/forward cache, doesn't hear other tabs' saves.
+task catch_up {
+  loop {
+    await Window.wait_for(["visibilitychange", "pageshow"])
+    @saved.read_again()
+  }
+}
+
 pub fn record(helper: Str, helped: Str, times: Times) -> Favor {
   change(it => it.record(helper, helped, times))
 }
@@ -38,12 +46,15 @@ pub fn cut_string(done: Favor) { change(it => it.cut_string(done)) }
 pub fn rename(neighbor: Neighbor, name: Str) { change(it => it.set_name(neighbor, name)) }
 pub fn move_out(neighbor: Neighbor) { change(it => it.move_out(neighbor)) }
 
+// These two write over whatever is saved, so they first look for a save that they haven't heard of.
 pub fn step_back() {
+  @saved.read_again()
   var restored = copy @street
   if @history.undo(edit restored) { @saved.set(restored) }
 }
 
 pub fn step_forward() {
+  @saved.read_again()
   var restored = copy @street
   if @history.redo(edit restored) { @saved.set(restored) }
 }
