@@ -31,3 +31,7 @@ test "a link is refused unless its street could have been typed in" {
   expect forged(`[0," "]`, "") is none
   expect forged(`[24,"Ada"]`, "") is none
 }
+
+test "a link is refused if a name is one letter under thousands of accents" {
+  expect forged("[0,\"A{"\u{301}".repeat(30_000)}\"]", "") is none
+}
