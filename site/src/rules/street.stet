@@ -8,6 +8,9 @@ import ./necklace { copies }
 pub const max_favors = 999
 pub const max_name_length = 20
 
+// A character can have any number of accents, but the longest emoji takes only 35 bytes.
+const max_name_bytes = 40 * max_name_length
+
 pub type Times = Int where 1 <= it <= max_favors
 
 pub table Refusal | message: Str {
@@ -56,6 +59,11 @@ pub fn Street.rebuild(names: Map<Neighbor, Text>, strings: [(Favor, Times)]) -> 
 
   claim if succeeds {
     every favor: Favor { copies(result.favors, favor) == times_listed(strings, favor) }
+  }
+
+  // A stranger's link can't bring a name that's large enough to stall the page.
+  claim if succeeds {
+    every _, name in result.names { name.size <= max_name_bytes }
   }
 
   var built = Street()
@@ -123,6 +131,8 @@ pub fn Street.record(edit self, helper: Str, helped: Str, times: Times) -> Favor
       (old @names).has(neighbor) or neighbor == result.helper or neighbor == result.helped
     }
   }
+
+  claim every neighbor, name in @names { (old @names).has(neighbor) or name.size <= max_name_bytes }
 
   // Whoever lived here keeps their name and their house.
   claim every neighbor, name in old @names { @names.get(neighbor) == name }
