@@ -32,7 +32,7 @@ pub type Street {
   claim every favor in @favors {
     favor.helper != favor.helped and @names.has(favor.helper) and @names.has(favor.helped)
   }
-  // Every name could have been typed in.
+  // Every name is tidy, and fits on a house.
   claim every _, name in @names { is_name(name) and single_spaced(name) == name }
   // No two neighbors answer to the same name.
   // allow(slow-guard): there are at most 24 names.
@@ -107,8 +107,8 @@ spec fn Street.is_new(self, typed: Str) -> Bool {
 
 // An entry needs two different names, and room for its beads and its newcomers.
 pub spec fn Street.accepts(self, helper: Str, helped: Str, times: Times) -> Bool {
-  is_name(single_spaced(helper))
-    and is_name(single_spaced(helped))
+  is_allowed(single_spaced(helper))
+    and is_allowed(single_spaced(helped))
     and unicode.name_key(single_spaced(helper)) != unicode.name_key(single_spaced(helped))
     and @favors.size + times <= max_favors
     and @names.size + Int(@is_new(helper)) + Int(@is_new(helped)) <= max_neighbors
@@ -149,7 +149,7 @@ pub fn Street.record(edit self, helper: Str, helped: Str, times: Times) -> Favor
 fn Street.move_in(edit self, typed: Str) -> Neighbor fails Refusal {
   spec is_new = (old self).is_new(typed)
   claim succeeds
-    == (is_name(single_spaced(typed)) and old @names.size + Int(is_new) <= max_neighbors)
+    == (is_allowed(single_spaced(typed)) and old @names.size + Int(is_new) <= max_neighbors)
   claim if succeeds { @is_called(result, typed) }
   claim if succeeds { @names.size == old @names.size + Int(is_new) }
 
@@ -213,7 +213,7 @@ pub fn Street.set_name(edit self, neighbor: Neighbor, typed: Str) fails Refusal 
     other == neighbor or not (old self).is_called(other, typed)
   }
 
-  claim succeeds == (is_name(single_spaced(typed)) and is_free)
+  claim succeeds == (is_allowed(single_spaced(typed)) and is_free)
   claim if fails { identical(self, old self) } else { @names.get(neighbor) == single_spaced(typed) }
 
   // No favor changes, no other name does, and nobody changes houses.
@@ -256,7 +256,7 @@ fn remove_house(edit names: Map<Neighbor, Text>, neighbor: Neighbor) {
 }
 
 fn tidy_name(typed: Str) -> Text fails Refusal {
-  claim succeeds == is_name(single_spaced(typed))
+  claim succeeds == is_allowed(single_spaced(typed))
   claim if succeeds {
     result == single_spaced(typed) and single_spaced(result) == result
   }
@@ -267,7 +267,10 @@ fn tidy_name(typed: Str) -> Text fails Refusal {
   if single_spaced(name) != name { panic("a tidy name changed when it was tidied again") }
 
   if name.chars.all(c => c.is_space() or unicode.is_default_ignorable(c)) { fail Refusal.no_name }
-  if unicode.grapheme_count(name) > max_name_length { fail Refusal.long_name }
+  if name.size > max_name_bytes or unicode.grapheme_count(name) > max_name_length {
+    fail Refusal.long_name
+  }
+
   name
 }
 
@@ -279,6 +282,9 @@ fn is_name(name: Str) -> Bool {
   name.chars.any(c => not c.is_space() and not unicode.is_default_ignorable(c))
     and unicode.grapheme_count(name) <= max_name_length
 }
+
+// A name that's entered has to be small too. One that's already saved may not be.
+spec fn is_allowed(name: Str) -> Bool { is_name(name) and name.size <= max_name_bytes }
 
 // A street is full just when every number is in use.
 proof fn count_houses(names: Map<Neighbor, Text>) {

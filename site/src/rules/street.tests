@@ -42,6 +42,15 @@ test "a favor needs two neighbors with sensible names" {
   _ = street.record("Ada", "é".repeat(20), 1)
 }
 
+test "a name may be twenty of the longest emoji, but not a heap of accents" {
+  kiss = "👩🏻\u{200d}❤\u{fe0f}\u{200d}💋\u{200d}👨🏿"
+  heap = "A" + "\u{301}".repeat(400)
+  var street = Street()
+  _ = street.record("Ada", kiss.repeat(20), 1)
+  expect street.record("Ada", heap, 1) fails Refusal.long_name
+  expect street.set_name(0, heap) fails Refusal.long_name
+}
+
 test "a street holds 24 neighbors and 999 favors" {
   var street = Street()
   for i in 1..24 { _ = street.record("Ada", "No. {i}", 1) }
