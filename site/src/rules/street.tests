@@ -27,6 +27,13 @@ test "Jo Ann and Joann are two neighbors, and so are Zoë and Zoe" {
   expect street.favors == favors("ab ba cd dc")
 }
 
+test "a name that was copied with a chat's invisible marks is the same neighbor" {
+  var street = Street()
+  _ = street.record("Ada", "Ben", 1)
+  _ = street.record("\u{2068}Ben\u{2069}", "Ada\u{200e}", 1)
+  expect street.names.values() == ["Ada", "Ben"] and street.favors == favors("ab ba")
+}
+
 test "tidying a name again changes nothing" (parts: List<Text>) {
   gap = each("", " ", "\t\n", "\u{a0}", "\u{feff} ", " \u{200b} ", " \u{308}")
   name = single_spaced(parts.join(gap))
