@@ -34,6 +34,28 @@ test "a name that was copied with a chat's invisible marks is the same neighbor"
   expect street.names.values() == ["Ada", "Ben"] and street.favors == favors("ab ba")
 }
 
+type Place = Int where 0 <= it <= 6
+
+test "a mark that can't be seen makes no difference, wherever it is in a name" (at: Place) {
+  mark = each("\u{ad}", "\u{200b}", "\u{200d}", "\u{200e}", "\u{202a}", "\u{2069}", "\u{fe0f}")
+  gap = if at is 0 | 2 | 6 { each("", " ") } else { "" }
+  marked = "jo ann".first_bytes(at) + gap + mark + "jo ann"[at..]
+  (first, second) = each(("Jo Ann", marked), (marked, "Jo Ann"))
+
+  var street = Street()
+  expect street.record(first, second, 1) fails Refusal.same_neighbor
+  _ = street.record("Ada", first, 1)
+  _ = street.record(second, "Ada", 1)
+  expect street.favors == favors("ab ba")
+  expect street.set_name(0, second) fails Refusal.name_taken
+}
+
+test "a street that already has two names that look alike still opens, and can be shared" {
+  var street = saved_with(["Ben", "Ben\u{200e}"]) else panic("the save was refused")
+  expect link.read_street(link.write(street)) == street
+  street.set_name(1, "Benny")
+}
+
 test "tidying a name again changes nothing" (parts: List<Text>) {
   gap = each("", " ", "\t\n", "\u{a0}", "\u{feff} ", " \u{200b} ", " \u{308}")
   name = single_spaced(parts.join(gap))
