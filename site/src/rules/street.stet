@@ -54,7 +54,7 @@ pub fn Street.rebuild(names: Map<Neighbor, Text>, strings: [(Favor, Times)]) -> 
   }
 
   claim if succeeds {
-    every neighbor, name in names { result.is_called(neighbor, name) }
+    every neighbor, name in names { result.names.get(neighbor) == single_spaced(name) }
   }
 
   claim if succeeds {
@@ -67,7 +67,7 @@ pub fn Street.rebuild(names: Map<Neighbor, Text>, strings: [(Favor, Times)]) -> 
   }
 
   var built = Street()
-  for neighbor, name in names { built.set_name(neighbor, name) }
+  for neighbor, name in names { built.restore_name(neighbor, name) }
   for i, (favor, times) in strings {
     invariant every other: Favor {
       copies(built.favors, other) == times_listed(strings[..i], other)
@@ -79,6 +79,14 @@ pub fn Street.rebuild(names: Map<Neighbor, Text>, strings: [(Favor, Times)]) -> 
   built
 }
 
+// A saved street may have names that only differ by invisible marks, and its link has to open.
+fn Street.restore_name(edit self, neighbor: Neighbor, typed: Str) fails Refusal {
+  name = tidy_name(typed)
+  key = unicode.name_key(name)
+  if @names.any((_, own) => unicode.name_key(own) == key) { fail Refusal.name_taken }
+  @names[neighbor] = name
+}
+
 spec fn times_listed(strings: [(Favor, Times)], favor: Favor) -> Int {
   strings.sum(((listed, times)) => if listed == favor { times } else { 0 })
 }
@@ -87,29 +95,33 @@ pub fn Street.name(self, neighbor: Neighbor) -> Text {
   @names.get(neighbor) else panic("nobody on the street has this number")
 }
 
-// Names that differ only in case belong to the same neighbor.
 fn Street.find(self, name: Str) -> Neighbor? {
   proved require single_spaced(name) == name
-  claim every neighbor: Neighbor { (result == neighbor) == @is_called(neighbor, name) }
+  claim if result is some(found) { @is_called(found, name) } else { @is_new(name) }
 
-  key = unicode.name_key(name)
-  @names.keys().first_where(neighbor => unicode.name_key(@name(neighbor)) == key)
+  key = likeness(name)
+  @names.keys().first_where(neighbor => likeness(@name(neighbor)) == key)
 }
 
 pub spec fn Street.is_called(self, neighbor: Neighbor, typed: Str) -> Bool {
-  @names.get(neighbor) is some(own)
-    and unicode.name_key(own) == unicode.name_key(single_spaced(typed))
+  @names.get(neighbor) is some(own) and likeness(own) == likeness(single_spaced(typed))
 }
 
 spec fn Street.is_new(self, typed: Str) -> Bool {
   every neighbor: Neighbor { not @is_called(neighbor, typed) }
 }
 
+pub spec fn Street.has_no_lookalikes(self) -> Bool {
+  every one, name in @names {
+    every other, other_name in @names { one == other or likeness(name) != likeness(other_name) }
+  }
+}
+
 // An entry needs two different names, and room for its beads and its newcomers.
 pub spec fn Street.accepts(self, helper: Str, helped: Str, times: Times) -> Bool {
   is_allowed(single_spaced(helper))
     and is_allowed(single_spaced(helped))
-    and unicode.name_key(single_spaced(helper)) != unicode.name_key(single_spaced(helped))
+    and likeness(single_spaced(helper)) != likeness(single_spaced(helped))
     and @favors.size + times <= max_favors
     and @names.size + Int(@is_new(helper)) + Int(@is_new(helped)) <= max_neighbors
 }
@@ -134,6 +146,9 @@ pub fn Street.record(edit self, helper: Str, helped: Str, times: Times) -> Favor
 
   claim every neighbor, name in @names { (old @names).has(neighbor) or name.size <= max_name_bytes }
 
+  // Nobody gets a second house, which would hide the loops that they're in.
+  claim if (old self).has_no_lookalikes() { @has_no_lookalikes() }
+
   // Whoever lived here keeps their name and their house.
   claim every neighbor, name in old @names { @names.get(neighbor) == name }
   claim (old @names).keys().is_prefix_of(@names.keys())
@@ -141,6 +156,10 @@ pub fn Street.record(edit self, helper: Str, helped: Str, times: Times) -> Favor
   // This works on a copy, so that a refusal leaves nobody moved in.
   var grown = copy self
   favor = Favor { helper: grown.move_in(helper), helped: grown.move_in(helped) }
+  if likeness(grown.name(favor.helper)) == likeness(grown.name(favor.helped)) {
+    fail Refusal.same_neighbor
+  }
+
   grown.add(favor, times)
   self = grown
   favor
@@ -153,6 +172,8 @@ fn Street.move_in(edit self, typed: Str) -> Neighbor fails Refusal {
   claim if succeeds { @is_called(result, typed) }
   claim if succeeds { @names.size == old @names.size + Int(is_new) }
 
+  claim if (old self).has_no_lookalikes() { @has_no_lookalikes() }
+
   // A newcomer is spelled as they were typed, and takes the earliest turn that's free.
   claim if succeeds and is_new {
     @names.get(result) == single_spaced(typed)
@@ -164,7 +185,7 @@ fn Street.move_in(edit self, typed: Str) -> Neighbor fails Refusal {
   if @find(name) is some(known) { return known }
   for neighbor in 0..max_neighbors {
     if @names.has(neighbor) { continue }
-    @names[neighbor] = name
+    @set_name(neighbor, name)
     return neighbor
   }
 
@@ -216,6 +237,8 @@ pub fn Street.set_name(edit self, neighbor: Neighbor, typed: Str) fails Refusal 
   claim succeeds == (is_allowed(single_spaced(typed)) and is_free)
   claim if fails { identical(self, old self) } else { @names.get(neighbor) == single_spaced(typed) }
 
+  claim if (old self).has_no_lookalikes() { @has_no_lookalikes() }
+
   // No favor changes, no other name does, and nobody changes houses.
   claim @favors == old @favors
   claim every other: Neighbor {
@@ -225,7 +248,11 @@ pub fn Street.set_name(edit self, neighbor: Neighbor, typed: Str) fails Refusal 
   claim (old @names).keys().is_prefix_of(@names.keys())
 
   name = tidy_name(typed)
-  if @find(name) is some(other) and other != neighbor { fail Refusal.name_taken }
+  key = likeness(name)
+  if @names.any((other, own) => other != neighbor and likeness(own) == key) {
+    fail Refusal.name_taken
+  }
+
   @names[neighbor] = name
 }
 
@@ -276,6 +303,11 @@ fn tidy_name(typed: Str) -> Text fails Refusal {
 
 // "Jo  Ann " becomes "Jo Ann", which is still another name than "Joann".
 fn single_spaced(typed: Str) -> Text { unicode.words(typed).join(" ") }
+
+// Names that differ only in case, or by marks that can't be seen, belong to the same neighbor.
+fn likeness(name: Str) -> Text {
+  single_spaced(unicode.split_where(unicode.name_key(name), unicode.is_default_ignorable).join(""))
+}
 
 // A name has something to see, and fits on a house.
 fn is_name(name: Str) -> Bool {
