@@ -68,6 +68,16 @@ test "a damaged save gives way to the example" {
   expect bead_count(tab) == 62
 }
 
+const unreadable =
+  "The street that’s saved in this browser couldn’t be read, so this is an example."
+
+test "the page says so when it shows the example in place of a save" {
+  tab = open_street()
+  tab.store(:local, "street", `{"names":[[0,"Uma"],[1,"Vic"]],"favors":[{"hel`)
+  tab.reload()
+  expect tab.is_visible(unreadable)
+}
+
 test "a save with two neighbors of one name is set aside, and isn't lost at the next change" {
   twins = `{"names":[[0,"Ada"],[1,"ada"],[2,""]],"favors":[{"helper":1,"helped":2}]}`
   tab = open_street()
