@@ -78,6 +78,18 @@ test "the page says so when it shows the example in place of a save" {
   expect tab.is_visible(unreadable)
 }
 
+test "whatever a save has lost, the notice shows just while the example stands in for it" {
+  sound = `{"names":[[0,"Uma"],[1,"Vic"]],"favors":[{"helper":0,"helped":1}]}`
+  at = each(0..sound.size)
+  tab = open_street()
+  expect not tab.is_visible(unreadable)
+  tab.store(:local, "street", sound[..at] + sound[at + 1..])
+  tab.reload()
+  expect tab.is_visible(unreadable) == (bead_count(tab) == 62)
+  hang(tab, "Ada", "Jun")
+  expect not tab.is_visible(unreadable)
+}
+
 test "a save with two neighbors of one name is set aside, and isn't lost at the next change" {
   twins = `{"names":[[0,"Ada"],[1,"ada"],[2,""]],"favors":[{"helper":1,"helped":2}]}`
   tab = open_street()
