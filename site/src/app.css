@@ -10,6 +10,8 @@ header {
 h1 { font-size: clamp(1.7rem, 3vw, 2.2rem); font-weight: 500; letter-spacing: -0.01em; }
 h1 em { color: var(--primary); }
 
+.alert { margin-bottom: 1rem; }
+
 .workbench { display: grid; grid-template-columns: minmax(0, 1fr); gap: 1rem; }
 aside { display: flex; flex-direction: column; gap: 1rem; }
 

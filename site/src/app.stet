@@ -1,6 +1,7 @@
 import widgets/dialog
 import widgets/toasts
 import widgets/tooltips
+import ./ledger
 import ./panels/books { Books }
 import ./panels/favor_form { FavorForm }
 import ./panels/list_dialog { ListButton }
@@ -20,6 +21,11 @@ view Page() {
       </hgroup>
       <Toolbar/>
     </header>
+    if ledger.is_unreadable {
+      <p class="alert warning" role="alert">
+        "The street that’s saved in this browser couldn’t be read, so this is an example."
+      </p>
+    }
     <div class="workbench">
       <Theater/>
       <aside>

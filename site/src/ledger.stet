@@ -14,6 +14,7 @@ live saved =
   storage.slot("street", Example.lantern_lane.street(), on.outside_change: @history.clear())
 
 pub live street = @saved.value
+pub live is_unreadable = @saved.is_unreadable
 pub live plan = lift_all(@street.favors)
 pub live can_undo = @history.can_undo()
 pub live can_redo = @history.can_redo()
