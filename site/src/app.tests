@@ -109,6 +109,10 @@ test "the fullest street is drawn and lifted, bead for bead" {
   lift_everything(tab)
   expect bead_count(tab) == 999
   expect tab.count(css(".necklace.lifted")) == tab.count(css(".necklace-list li"))
+
+  // This table has no buttons for paging, so everyone has to fit on its first page.
+  tab.click("Given and received")
+  expect tab.count(css("tbody tr")) == 24
 }
 
 test "the page survives someone who clicks and types at random" {
