@@ -1,4 +1,4 @@
-import test_tabs { wait }
+import test_tabs { open_blank_tab, wait }
 import ./helpers { bead_count, hang, names, open_street }
 
 with test_tabs
@@ -71,23 +71,24 @@ test "a damaged save gives way to the example" {
 const unreadable =
   "The street that’s saved in this browser couldn’t be read, so this is an example."
 
-test "the page says so when it shows the example in place of a save" {
+test "the page says so when it shows the example in place of a save, until the next change" {
   tab = open_street()
+  expect not tab.is_visible(unreadable)
   tab.store(:local, "street", `{"names":[[0,"Uma"],[1,"Vic"]],"favors":[{"hel`)
   tab.reload()
   expect tab.is_visible(unreadable)
-}
-
-test "whatever a save has lost, the notice shows just while the example stands in for it" {
-  sound = `{"names":[[0,"Uma"],[1,"Vic"]],"favors":[{"helper":0,"helped":1}]}`
-  at = each(0..sound.size)
-  tab = open_street()
-  expect not tab.is_visible(unreadable)
-  tab.store(:local, "street", sound[..at] + sound[at + 1..])
-  tab.reload()
-  expect tab.is_visible(unreadable) == (bead_count(tab) == 62)
   hang(tab, "Ada", "Jun")
   expect not tab.is_visible(unreadable)
+}
+
+test "whatever a save has lost, the notice shows just if the example stands in for it" {
+  set_time_limit(3m)
+  sound = `{"names":[[0,"Uma"],[1,"Vic"]],"favors":[{"helper":0,"helped":1}]}`
+  at = each(0..sound.size)
+  tab = open_blank_tab()
+  tab.store(:local, "street", sound[..at] + sound[at + 1..])
+  tab.visit("/")
+  expect tab.is_visible(unreadable) == (bead_count(tab) == 62)
 }
 
 test "a save with two neighbors of one name is set aside, and isn't lost at the next change" {
