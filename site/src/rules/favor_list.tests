@@ -25,6 +25,10 @@ test "a line that changes its separator before the count is refused" {
   expect add_to(Street(), each("Ada\tBen, 3", "Ada; Ben, 3", "Ada, Ben\t3")) fails BadLine { .. }
 }
 
+test "a name may be a house number, or end in one" {
+  expect add_to(Street(), "Ada, 3\nAda, Ben 3").names.values() == ["Ada", "3", "Ben 3"]
+}
+
 test "a list is added to the favors that are there" {
   expect add_to(add_to(Street(), "Ada, Ben"), "Ben, Ada").favors == favors("ab ba")
 }
