@@ -37,5 +37,21 @@ pub fn hang(tab: BrowserTab, giver: Str, receiver: Str, times: Str = "1") {
   tab.click("Hang it up")
 }
 
+// Starts a new street, and pastes this list into it.
+pub fn open_list(list: Str) -> BrowserTab {
+  tab = open_street()
+  tab.click("New street")
+  tab.click("Or paste a whole list")
+  tab.paste("List of favors", list)
+  tab.click("Hang them up")
+  tab
+}
+
+pub fn start_renaming(tab: BrowserTab, name: Str) {
+  tab.click("Given and received")
+  tab.click("Change {name}")
+  tab.click("Rename")
+}
+
 pub fn names(tab: BrowserTab) -> Text { tab.texts(css(".name")).join(" ") }
 pub fn bead_count(tab: BrowserTab) -> Int { tab.count(css(".bead")) }

@@ -1,5 +1,7 @@
 import test_tabs { css, role, wait }
-import ../helpers { bead_count, beads_in, caption, lift_everything, names, necklace, open_street }
+import ../helpers {
+  bead_count, beads_in, caption, lift_everything, names, necklace, open_list, open_street,
+}
 
 with test_tabs
 
@@ -52,4 +54,21 @@ test "once all are up, a favor that closes a loop rises too, in its place by len
   always(() => bead_count(tab) == 64, () => wait(11s))
   expect beads_in(tab, necklace(2)) == "di2 id2"
   expect caption(tab) == "53 of 64 favors came back around, and 11 flowed onward."
+}
+
+test "O'Neil has one house, whether a laptop or a phone typed the name" {
+  tab = open_list("O'Neil, Ben\nBen, O’Neil")
+  expect names(tab) == "O'Neil Ben"
+  lift_everything(tab)
+  expect tab.count(css(".necklace")) == 1 and beads_in(tab, necklace(1)) == "ab1 ba1"
+
+  helpers.hang(tab, "O’Neil", "O‘Neil")
+  expect tab.texts(css("form [role=alert]")) == ["A favor takes two different neighbors."]
+  helpers.hang(tab, "ONeil", "Ben")
+  expect names(tab) == "O'Neil Ben ONeil"
+
+  helpers.start_renaming(tab, "Ben")
+  tab.type("New name", "OʼNeil")
+  tab.click("Save")
+  expect tab.is_visible("Another neighbor has that name.")
 }
