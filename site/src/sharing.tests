@@ -1,5 +1,5 @@
-import test_tabs
-import ./helpers { bead_count, hang, names, open_street }
+import test_tabs { css }
+import ./helpers { bead_count, beads_in, hang, lift_everything, names, necklace, open_street }
 
 with test_tabs
 
@@ -52,4 +52,25 @@ test "a link that only puts the houses in another order can be undone too" {
   expect names(again) == "Uma Vic" and not again.is_disabled("Undo")
   again.click("Undo")
   expect names(again) == "Vic Uma"
+}
+
+// The page wrote these when it still took O'Neil and O’Neil for two neighbors.
+const older_save = `{"names":[[0,"O'Neil"],[1,"Ben"],[2,"O’Neil"]],`
+  + `"favors":[{"helper":0,"helped":1},{"helper":1,"helped":2}]}`
+
+const older_link =
+  "/#street=eyJuYW1lcyI6W1swLCJPJ05laWwiXSxbMSwiQmVuIl0sWzIsIk_igJlOZWlsIl1dLCJzdHJ"
+    + "pbmdzIjpbWzAsMSwxXSxbMSwyLDFdXX0"
+
+test "an older save or link keeps both of O'Neil's houses, and new favors go to the first" {
+  is_link = each(false, true)
+  if not is_link { open_street().store(:local, "street", older_save) }
+  tab = open_street(address: if is_link { older_link } else { "/" })
+  expect names(tab) == "O'Neil Ben O’Neil"
+  expect beads_in(tab, ".strings") == "ab1 bc1" and tab.count(css(".necklace")) == 0
+
+  hang(tab, "Ben", "O’Neil")
+  lift_everything(tab)
+  expect tab.texts(css(".necklace-list bdi")) == ["O'Neil", "Ben", "O'Neil"]
+  expect beads_in(tab, necklace(1)) == "ab1 ba1" and beads_in(tab, ".strings") == "bc1"
 }

@@ -72,3 +72,14 @@ test "O'Neil has one house, whether a laptop or a phone typed the name" {
   tab.click("Save")
   expect tab.is_visible("Another neighbor has that name.")
 }
+
+test "a neighbor is suggested and found, whichever apostrophe is typed" {
+  marks = ["'", "’", "‘", "ʼ"]
+  (name, typed) = ("O{marks[each(0..4)]}Neil", "o{marks[each(0..4)]}n")
+  tab = open_list("{name}, Ben\nBen, ONeil")
+  tab.type("Search by name", typed)
+  wait(1s)
+  expect tab.texts(css("tbody .name-tag")) == [name, "Ben"]
+  tab.type("Who helped?", typed)
+  expect tab.texts(css("[role=listbox] [role=option]")) == [name]
+}

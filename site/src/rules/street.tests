@@ -50,8 +50,24 @@ test "a mark that can't be seen makes no difference, wherever it is in a name" (
   expect street.set_name(0, second) fails Refusal.name_taken
 }
 
+test "any apostrophe stands for any other, wherever it is in a name" (at: Place) {
+  marks = ["'", "’", "‘", "ʼ"]
+  (before, after) = ("jo ann"[..at], "jo ann"[at..])
+  first = "{before}{marks[each(0..4)]}{after}{marks[each(0..4)]}"
+  second = unicode.upper("{before}{marks[each(0..4)]}{after}'")
+
+  var street = Street()
+  expect street.record(first, second, 1) fails Refusal.same_neighbor
+  _ = street.record("Ada", first, 1)
+  _ = street.record(second, "Ada", 1)
+  expect street.set_name(0, second) fails Refusal.name_taken
+  _ = street.record("Ada", "jo ann", 1)
+  expect street.names.values() == ["Ada", first, "jo ann"] and street.favors == favors("ab ba ac")
+}
+
 test "a street that already has two names that look alike still opens, and can be shared" {
-  var street = saved_with(["Ben", "Ben\u{200e}"]) else panic("the save was refused")
+  pair = each(["Ben", "Ben\u{200e}"], ["O'Neil", "O’Neil"], ["OʼNeil", "O‘Neil"])
+  var street = saved_with(pair) else panic("the save was refused")
   expect link.read_street(link.write(street)) == street
   street.set_name(1, "Benny")
 }
