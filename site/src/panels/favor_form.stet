@@ -1,10 +1,9 @@
 // Where someone enters who helped whom, and how many times.
 import icons { Icon }
-import unicode
 import widgets/combobox { Combobox }
 import widgets/toasts
 import ../ledger
-import ../rules/street { Times, max_favors }
+import ../rules/street { Times, likeness, max_favors }
 import ../words
 
 pub view FavorForm() {
@@ -48,9 +47,8 @@ fn hang(giver: Str, receiver: Str, count: Str) -> Text? {
 
 // It suggests the neighbors who already live here, and takes any other name too.
 view NameField(id: HtmlName, label: Str, edit name: Text) {
-  live typed = unicode.name_key(@name)
-  live matches =
-    ledger.street.names.values().filter(known => unicode.name_key(known).contains(@typed))
+  live typed = likeness(@name)
+  live matches = ledger.street.names.values().filter(known => likeness(known).contains(@typed))
 
   <div class="field">
     <label for={id}>{label}</label>

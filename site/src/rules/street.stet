@@ -79,7 +79,7 @@ pub fn Street.rebuild(names: Map<Neighbor, Text>, strings: [(Favor, Times)]) -> 
   built
 }
 
-// A saved street may have names that only differ by invisible marks, and its link has to open.
+// A saved street may have two names with one likeness, and its link has to open.
 fn Street.restore_name(edit self, neighbor: Neighbor, typed: Str) fails Refusal {
   name = tidy_name(typed)
   key = unicode.name_key(name)
@@ -304,9 +304,13 @@ fn tidy_name(typed: Str) -> Text fails Refusal {
 // "Jo  Ann " becomes "Jo Ann", which is still another name than "Joann".
 fn single_spaced(typed: Str) -> Text { unicode.words(typed).join(" ") }
 
-// Names that differ only in case, or by marks that can't be seen, belong to the same neighbor.
-fn likeness(name: Str) -> Text {
-  single_spaced(unicode.split_where(unicode.name_key(name), unicode.is_default_ignorable).join(""))
+// Names that look the same, apart from their case, belong to the same neighbor.
+pub fn likeness(name: Str) -> Text { look(unicode.name_key(name)) }
+
+// Leaves out the marks that can't be seen, and writes every keyboard's apostrophe the same way.
+fn look(text: Str) -> Text {
+  visible = unicode.split_where(text, unicode.is_default_ignorable).join("")
+  single_spaced(unicode.split_where(visible, c => c is '’' | '‘' | 'ʼ').join("'"))
 }
 
 // A name has something to see, and fits on a house.
