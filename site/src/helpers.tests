@@ -55,3 +55,21 @@ pub fn start_renaming(tab: BrowserTab, name: Str) {
 
 pub fn names(tab: BrowserTab) -> Text { tab.texts(css(".name")).join(" ") }
 pub fn bead_count(tab: BrowserTab) -> Int { tab.count(css(".bead")) }
+
+// Whether a line reads from left to right, apart from the pieces that are isolated in it. This
+// follows Unicode's bidirectional algorithm, and knows the letters that the tests use.
+pub fn reads_forward(line: Str) -> Bool {
+  var open_isolates = 0
+  for c in line.chars {
+    match c {
+      '\u{2066}'..='\u{2068}' => open_isolates += 1
+      '\u{2069}' => open_isolates = max(open_isolates - 1, 0)
+      '\u{1c}'..='\u{1e}' | '\u{85}' | '\u{2029}' => open_isolates = 0  // These end a paragraph.
+      '\u{202b}' | '\u{202e}' | '\u{200f}' | '\u{61c}' | 'ש' | 'م' | '٣' | 'ﻡ' | '𞤀' =>
+        if open_isolates == 0 { return false }
+      else => {}
+    }
+  }
+
+  open_isolates == 0
+}

@@ -1,5 +1,5 @@
 import test_tabs { BrowserTab, css }
-import ./helpers { caption, lift_everything, open_street }
+import ./helpers { caption, lift_everything, open_list, open_street, reads_forward }
 
 with test_tabs
 
@@ -58,4 +58,10 @@ test "a neighbor can be picked from the table too, which needs no pointer" {
   tab.click("Change Ines")
   tab.click("Show in the picture")
   expect caption(tab) == "Ines gave 4 favors and received 9."
+}
+
+test "a right-to-left override in a name doesn't turn the caption backward" {
+  tab = open_list("\u{202e}Ada, Ben, 12")
+  tab.click(css(".house[data-neighbor='0']"))
+  expect caption(tab).ends_with(" gave 12 favors and received 0.") and reads_forward(caption(tab))
 }
