@@ -1,5 +1,8 @@
-import test_tabs { css, open_blank_tab, wait }
-import ./helpers { bead_count, beads_in, caption, lift_everything, names, necklace, open_street }
+import test_tabs { BrowserTab, css, open_blank_tab, wait }
+import ./helpers {
+  bead_count, beads_in, caption, lift_everything, names, necklace, open_list, open_street,
+  reads_forward,
+}
 
 with test_tabs
 
@@ -84,6 +87,45 @@ test "with reduced motion, the necklaces are up at once and keep still" {
   tab.click("Lift the necklaces")
   wait(100ms)
   expect tab.count(css(".necklace.lifted")) == 5 and not tab.is_checked("Spin")
+}
+
+// A field holds just what was typed, and a browser keeps that apart from the rest of the page.
+fn all_reads_forward(tab: BrowserTab) -> Bool {
+  tab.screen().lines().all(line => line.contains("<") or reads_forward(line))
+}
+
+test "no name changes how the words around it read, anywhere on the page" {
+  set_time_limit(3m)
+  name = each("\u{202e}Ada", "\u{2069}\u{202e}Ada", "Ada\u{2067}", "ש", "A\u{1c}ש", "٣")
+  tab = open_list("{name}, Ben, 3\nBen, {name}")
+  always(
+    () => all_reads_forward(tab),
+    () => {
+      tab.click("Lift the necklaces")
+      wait(3s)
+      tab.click(css(".house[data-neighbor='0']"))
+      tab.click(css(".necklace-list button"))
+      helpers.hang(tab, name, "Cleo")
+      helpers.hang(tab, "Cleo", name, times: "2")
+      tab.type("Who helped?", name)
+      tab.press("escape")
+      tab.click(css("tbody tr:first-child [data-tip='Remove them all']"))
+
+      tab.click("Or paste a whole list")
+      tab.paste("List of favors", "Ben, Cleo, {name}")
+      tab.click("Hang them up")
+      expect tab.has_text(css("form [role=alert]"), "isn't a number")
+      tab.click("Cancel")
+
+      tab.click("Given and received")
+      tab.click(css("tbody tr:first-child button"))
+      tab.click("Rename")
+      tab.click("Cancel")
+      tab.click(css("tbody tr:first-child button"))
+      tab.click("Remove, with their favors")
+    },
+  )
+  expect names(tab) == "Ben Cleo"
 }
 
 test "the page fits a phone, with a picture that's taller than it's wide" {
