@@ -65,8 +65,8 @@ pub fn reads_forward(line: Str) -> Bool {
       '\u{2066}'..='\u{2068}' => open_isolates += 1
       '\u{2069}' => open_isolates = max(open_isolates - 1, 0)
       '\u{1c}'..='\u{1e}' | '\u{85}' | '\u{2029}' => open_isolates = 0  // These end a paragraph.
-      '\u{202b}' | '\u{202e}' | '\u{200f}' | '\u{61c}' | 'ש' | 'م' | '٣' | 'ﻡ' | '𞤀' =>
-        if open_isolates == 0 { return false }
+      '\u{202b}' | '\u{202e}' | '\u{200f}' | '\u{61c}' | 'ש' | 'م' | '٣' | 'ﻡ'
+        | '𞤀' => if open_isolates == 0 { return false }
       else => {}
     }
   }

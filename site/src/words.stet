@@ -1,5 +1,6 @@
 // The sentences in which the page tells a street's story.
 import unicode
+import ./rules/direction { isolated }
 import ./rules/favor { Favor }
 import ./rules/figures { Standing }
 import ./rules/lifting { Lifting }
@@ -9,8 +10,8 @@ import ./rules/street { Street }
 pub fn favors(count: Int) -> Text { count.with_noun("favor", "favors") }
 
 pub fn story(told: Necklace, on: Street) -> Text {
-  helped = told.round.map(favor => on.name(favor.helped)).join(", who helped ")
-  "{on.name(told.round[0].helper)} helped {helped}."
+  helped = told.round.map(favor => isolated(on.name(favor.helped))).join(", who helped ")
+  "{isolated(on.name(told.round[0].helper))} helped {helped}."
 }
 
 // How things stand once this many necklaces are up.
@@ -49,7 +50,7 @@ pub fn times(count: Int) -> Text {
 }
 
 pub fn deed(done: Favor, on: Street) -> Text {
-  "{on.name(done.helper)} helped {on.name(done.helped)}"
+  "{isolated(on.name(done.helper))} helped {isolated(on.name(done.helped))}"
 }
 
 pub fn signed(number: Int) -> Text {
@@ -58,6 +59,6 @@ pub fn signed(number: Int) -> Text {
 
 pub fn portrait(name: Str, standing: Standing) -> Text {
   returned = standing.gave - standing.gave_hanging
-  opening = "{name} gave {favors(standing.gave)} and received {standing.received}."
+  opening = "{isolated(name)} gave {favors(standing.gave)} and received {standing.received}."
   if returned == 0 { opening } else { "{opening} Of those given, {returned} came back around." }
 }

@@ -3,6 +3,7 @@ import icons { Icon }
 import widgets/combobox { Combobox }
 import widgets/toasts
 import ../ledger
+import ../rules/direction { isolated }
 import ../rules/street { Times, likeness, max_favors }
 import ../words
 
@@ -61,7 +62,7 @@ view NameField(id: HtmlName, label: Str, edit name: Text) {
       on.input={@name = value}
       on.pick={@name = value}
     >
-      view row(known) { {known} }
+      view row(known) { {isolated(known)} }
     </Combobox>
   </div>
 }

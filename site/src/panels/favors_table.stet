@@ -5,6 +5,7 @@ import extra/data_table { column }
 import widgets/toasts
 import ../ledger
 import ../motion
+import ../rules/direction { isolated }
 import ../rules/favor { Favor }
 import ../rules/figures
 import ../rules/lifting { distinct }
@@ -13,6 +14,8 @@ import ./name_tag { NameTag }
 
 data Row { favor: Favor, giver: Text, receiver: Text, tally: figures.Tally }
 Row is fields.Fields
+
+fn Row.between(self) -> Text { "from {isolated(@giver)} to {isolated(@receiver)}" }
 
 pub view FavorsTable() {
   live rows = distinct(ledger.street.favors).map(favor => Row {
@@ -47,7 +50,7 @@ pub view FavorsTable() {
 }
 
 view Corrections(row: Row) {
-  live between = "from {row.giver} to {row.receiver}"
+  live between = row.between()
 
   <button
     class="ghost icon small"
@@ -81,6 +84,6 @@ fn add_one(row: Row) {
 }
 
 fn remove_all(row: Row) {
-  toasts.show("Removed {words.favors(row.tally.times)} from {row.giver} to {row.receiver}.")
+  toasts.show("Removed {words.favors(row.tally.times)} {row.between()}.")
   ledger.cut_string(row.favor)
 }

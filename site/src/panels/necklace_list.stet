@@ -1,6 +1,7 @@
 // The necklaces in words, in the order in which they're lifted.
 import ../ledger
 import ../motion
+import ../rules/direction { isolated }
 import ../rules/necklace { Necklace }
 import ../spotlight
 import ../words
@@ -41,7 +42,7 @@ view Entry(index: Size, necklace: Necklace) {
           <span class="muted">" → "</span>
         </span>
       }
-      <bdi class="muted">{ledger.street.name(necklace.round[0].helper)}</bdi>
+      <bdi class="muted">{isolated(ledger.street.name(necklace.round[0].helper))}</bdi>
     </span>
     <small>
       "{necklace.beads.size} beads, {words.times(necklace.laps)} around"

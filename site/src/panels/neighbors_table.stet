@@ -6,6 +6,7 @@ import widgets/menus { Menu, MenuItem }
 import widgets/toasts
 import ../ledger
 import ../motion
+import ../rules/direction { isolated }
 import ../rules/favor { Neighbor }
 import ../rules/figures { Standing }
 import ../spotlight
@@ -66,7 +67,7 @@ pub view NeighborsTable() {
 }
 
 view Changes(row: Row, on.rename) {
-  <Menu class="ghost icon small" aria-label="Change {row.name}">
+  <Menu class="ghost icon small" aria-label="Change {isolated(row.name)}">
     view label() { <Icon name={icons.ellipsis}/> }
     <MenuItem on.click={spotlight.bring_into_view(:neighbor(row.neighbor))}>
       "Show in the picture"
@@ -77,6 +78,7 @@ view Changes(row: Row, on.rename) {
 }
 
 fn move_out(row: Row) {
-  toasts.show("Removed {row.name}, and {words.favors(row.standing.gave + row.standing.received)}.")
+  favors = words.favors(row.standing.gave + row.standing.received)
+  toasts.show("Removed {isolated(row.name)}, and {favors}.")
   ledger.move_out(row.neighbor)
 }

@@ -1,5 +1,6 @@
 import widgets/dialog { Dialog }
 import ../ledger
+import ../rules/direction { isolated }
 import ../rules/favor { Neighbor }
 
 pub view RenameDialog(neighbor: Neighbor, name: Str, on.close) {
@@ -15,9 +16,9 @@ pub view RenameDialog(neighbor: Neighbor, name: Str, on.close) {
     on.close()
   }
 
-  <Dialog aria-label="Rename {name}" on.close={on.close()}>
+  <Dialog aria-label="Rename {isolated(name)}" on.close={on.close()}>
     <form on.submit={save()}>
-      <h2>"Rename {name}"</h2>
+      <h2>"Rename {isolated(name)}"</h2>
       <label>"New name" <input autofocus autocomplete="off" value={edit @typed}/></label>
       if not @problem.is_empty() { <p class="danger" role="alert">{@problem}</p> }
       <footer>

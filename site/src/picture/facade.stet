@@ -1,5 +1,6 @@
 // One house, with its neighbor out on the balcony.
 import ../layout/houses { House, Label, ground_floor, story }
+import ../rules/direction { isolated }
 import ./colors { hue }
 
 const roofs: List<Text> = [
@@ -79,6 +80,6 @@ pub view Nameplate(label: Label) {
     style.--hue={hue(label.neighbor)}
     transform="translate({label.middle.svg()}) rotate({label.angle.to_degrees()}) scale({label.scale})"
   >
-    {label.text}
+    {isolated(label.text)}
   </text>
 }

@@ -4,6 +4,7 @@ import ../layout/houses { House }
 import ../layout/sky { Hoop }
 import ../ledger
 import ../motion
+import ../rules/direction { isolated }
 import ../rules/necklace { Necklace }
 import ../spotlight
 import ../words
@@ -75,7 +76,7 @@ view Jewels(garland: Garland, turned: F64) {
     >
       <circle r="19"/>
       <text transform="rotate({(-turned).to_degrees().to_fixed(2)})">
-        {words.initials(ledger.street.name(charm.neighbor))}
+        {isolated(words.initials(ledger.street.name(charm.neighbor)))}
       </text>
     </g>
   }

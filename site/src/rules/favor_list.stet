@@ -1,6 +1,7 @@
 // Reads a list of favors, as it's typed or pasted from a spreadsheet.
 import csv
 import unicode
+import ./direction { isolated }
 import ./street { Street, Times }
 
 pub data BadLine { number: Int, reason: Text }
@@ -89,8 +90,9 @@ fn read_line(line: Str) -> Line fails Problem {
     else => fail Problem { reason: "Write it like this: Ada, Ben, 3" }
   }
 
-  times = Times.of(count.to_int() else 0)
-    else fail Problem { reason: "“{count}” isn't a number from 1 to {street.max_favors}." }
+  times = Times.of(count.to_int() else 0) else fail Problem {
+    reason: "“{isolated(count)}” isn't a number from 1 to {street.max_favors}.",
+  }
 
   :entry(Entry { helper, helped, times })
 }
