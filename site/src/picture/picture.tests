@@ -1,6 +1,6 @@
-// These run in a real browser, since they're about where things are on the screen.
+// Those that ask where things are on the screen run in a real browser.
 import test_tabs { css }
-import ../helpers { caption, open_street }
+import ../helpers { caption, lift_everything, open_list, open_street }
 
 with test_tabs
 
@@ -30,4 +30,24 @@ test "a press picks a house, but dragging the zoomed picture doesn't" {
   tab.pointer_down()
   tab.pointer_up()
   expect caption(tab) == "Elif gave 9 favors and received 8."
+}
+
+const look_alikes = """
+  Maple Street 12, Maple Street 14
+  Maple Street 14, Maple Street 16
+  Maple Street 16, Maple Street 12
+  Mark, Maria
+  Maria, Mary
+  Mary, Mark
+  Ada, Ben
+  Ben, Ada
+  """
+
+test "neighbors whose names begin alike have nameplates and charms of their own" {
+  tab = open_list(look_alikes)
+  lift_everything(tab)
+  (plates, charms) = (tab.texts(css(".name")), tab.texts(css(".charm")))
+  expect Set.of(plates).size == 8 and Set.of(charms).size == 8
+  expect plates[0].contains("12") and plates[1].contains("14") and plates[2].contains("16")
+  expect plates[3..] == ["Mark", "Maria", "Mary", "Ada", "Ben"] and charms[..2] == ["Ad", "Be"]
 }
