@@ -2,6 +2,7 @@
 import storage
 import extra/undo { History }
 import ./examples { Example }
+import ./rules/badges { Badge }
 import ./rules/favor { Favor, Neighbor }
 import ./rules/favor_list
 import ./rules/lifting { lift_all }
@@ -16,6 +17,8 @@ live saved =
 pub live street = @saved.value
 pub live is_unreadable = @saved.is_unreadable
 pub live plan = lift_all(@street.favors)
+pub live nameplates = Badge.nameplate.texts(@street.names)
+pub live charms = Badge.charm.texts(@street.names)
 pub live can_undo = @history.can_undo()
 pub live can_redo = @history.can_redo()
 

@@ -1,5 +1,4 @@
 // The sentences in which the page tells a street's story.
-import unicode
 import ./rules/direction { isolated }
 import ./rules/favor { Favor }
 import ./rules/figures { Standing }
@@ -32,13 +31,6 @@ pub fn summary(plan: Lifting, lifted: Int) -> Text {
   so_far = "{total - hanging} of {total} favors came back around"
   if lifted < plan.necklaces.size { return "{so_far} so far. {waiting} still hiding." }
   "{so_far}, and {hanging} flowed onward."
-}
-
-// Two letters for a charm. Mr Li and Mrs Öz get ML and MÖ, since both would otherwise be Mr.
-pub fn initials(name: Str) -> Text {
-  parts = unicode.words(name)
-  if parts.size < 2 { return unicode.first_graphemes(name, 2) }
-  unicode.first_graphemes(parts[0], 1) + unicode.first_graphemes(parts[parts.size - 1], 1)
 }
 
 pub fn times(count: Int) -> Text {

@@ -12,5 +12,3 @@ expect summary_of("ab ba", 0)
 
 expect summary_of("ab bc ca", 1) == "All 3 favors came back around."
 expect summary_of("ab ab ba", 1) == "2 of 3 favors came back around, and 1 flowed onward."
-
-expect ["Ada", "Mrs van Öz", "Q"].map(name => initials(name)) == ["Ad", "MÖ", "Q"]

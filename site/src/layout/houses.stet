@@ -13,7 +13,6 @@ const top_floor_and_roof = 124.0
 const balcony_height = 10.0
 
 const letter_width = 10.5
-const longest_label = 12
 const standing_scale = 0.7
 
 // The `stories` between the door and the balcony fold away as the street curls, so `stretch` goes
@@ -28,6 +27,7 @@ pub data House {
   stretch: F64,
 }
 
+// `names` has the text of each nameplate.
 pub fn arrange(names: Map<Neighbor, Text>, ground: Ground) -> List<House> {
   (stage, curl, count) = (ground.stage, ground.curl, F64(names.size))
   straight_scale = min((stage.width - 40.0) / count / width, 1.05)
@@ -89,15 +89,13 @@ pub fn labels(houses: [House], ground: Ground) -> List<Label> {
 
 fn are_crowded(names: [Text], ground: Ground) -> Bool {
   room = ground.length() * blend(0.95, 1.4, ground.curl) / F64(names.size)
-  names.any(name => text_width(shortened(name)) > room)
+  names.any(name => text_width(name) > room)
 }
-
-fn shortened(name: Str) -> Text { unicode.truncate(name, longest_label) }
 
 fn text_width(text: Str) -> F64 { F64(unicode.display_width(text)) * letter_width }
 
 fn House.level_label(self, ground: Ground) -> Label {
-  (text, up) = (shortened(@name), Point.upward(@lean))
+  (text, up) = (@name, Point.upward(@lean))
   reach = text_width(text) / 2.0 + 6.0
   x = (@rooftop().x + up.x * reach).clamp(reach, ground.stage.width - reach)
   Label {
@@ -109,7 +107,7 @@ fn House.level_label(self, ground: Ground) -> Label {
 }
 
 fn House.standing_label(self) -> Label {
-  text = shortened(@name)
+  text = @name
   middle = @rooftop() + Point.upward(@lean) * (text_width(text) * standing_scale / 2.0 + 6.0)
 
   // A name on the left of the circle is turned over, or it would be upside down.

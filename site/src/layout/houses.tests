@@ -1,9 +1,10 @@
+import ../rules/badges { Badge }
 import ./ground { Stage }
 
 fn street_of(count: Int, name: Str, ground: Ground) -> List<House> {
   var names = Map<Neighbor, Text>()
   for neighbor in 0..count { names[neighbor] = name }
-  arrange(names, ground)
+  arrange(Badge.nameplate.texts(names), ground)
 }
 
 test "every house stays in the picture, however far the street has curled" {

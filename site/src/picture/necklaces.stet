@@ -7,7 +7,6 @@ import ../motion
 import ../rules/direction { isolated }
 import ../rules/necklace { Necklace }
 import ../spotlight
-import ../words
 import ./beads { Beads }
 import ./colors { hue }
 
@@ -76,7 +75,7 @@ view Jewels(garland: Garland, turned: F64) {
     >
       <circle r="19"/>
       <text transform="rotate({(-turned).to_degrees().to_fixed(2)})">
-        {isolated(words.initials(ledger.street.name(charm.neighbor)))}
+        {isolated(ledger.charms[charm.neighbor])}
       </text>
     </g>
   }

@@ -13,7 +13,7 @@ import ./scenery
 
 pub view Picture() {
   live stage = motion.pavement.stage
-  live homes = houses.arrange(ledger.street.names, motion.pavement)
+  live homes = houses.arrange(ledger.nameplates, motion.pavement)
 
   <svg
     id="picture"

@@ -308,7 +308,7 @@ fn single_spaced(typed: Str) -> Text { unicode.words(typed).join(" ") }
 pub fn likeness(name: Str) -> Text { look(unicode.name_key(name)) }
 
 // Leaves out the marks that can't be seen, and writes every keyboard's apostrophe the same way.
-fn look(text: Str) -> Text {
+pub fn look(text: Str) -> Text {
   visible = unicode.split_where(text, unicode.is_default_ignorable).join("")
   single_spaced(unicode.split_where(visible, c => c is '’' | '‘' | 'ʼ').join("'"))
 }
