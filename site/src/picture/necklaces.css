@@ -23,3 +23,4 @@ text {
 
 .charm circle { fill: var(--ink); stroke: var(--bead); stroke-width: 2.5; }
 .charm text { fill: var(--bead); font-size: 19px; font-weight: 700; }
+.charm .tight { font-size: 15px; }

@@ -1,4 +1,5 @@
 // The necklaces: still to come, on their way up, and spinning in the sky.
+import unicode
 import ../layout/garlands { Garland }
 import ../layout/houses { House }
 import ../layout/sky { Hoop }
@@ -74,9 +75,21 @@ view Jewels(garland: Garland, turned: F64) {
       transform="translate({charm.middle.svg()}) scale({charm.radius / 20.0})"
     >
       <circle r="19"/>
-      <text transform="rotate({(-turned).to_degrees().to_fixed(2)})">
-        {isolated(ledger.charms[charm.neighbor])}
-      </text>
+      <Letters text={ledger.charms[charm.neighbor]} turned={turned}/>
     </g>
   }
+}
+
+// Anything wider than two letters is set to a fixed width, so that it fits in any font.
+view Letters(text: Str, turned: F64) {
+  live is_tight = unicode.display_width(text) > 2
+
+  <text
+    class.tight={@is_tight}
+    textLength={if @is_tight { some(28) } else { none }}
+    lengthAdjust="spacingAndGlyphs"
+    transform="rotate({(-turned).to_degrees().to_fixed(2)})"
+  >
+    {isolated(text)}
+  </text>
 }

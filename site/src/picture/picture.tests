@@ -51,3 +51,26 @@ test "neighbors whose names begin alike have nameplates and charms of their own"
   expect plates[0].contains("12") and plates[1].contains("14") and plates[2].contains("16")
   expect plates[3..] == ["Mark", "Maria", "Mary", "Ada", "Ben"] and charms[..2] == ["Ad", "Be"]
 }
+
+test "a charm's three characters fit inside its ring, however wide they are" {
+  tab = open_list(
+    "WWW, WWM\nWWM, 李小龍\n李小龍, 李小明\n李小明, 😀😀😀\n😀😀😀, 😀😀🐝\n😀😀🐝, WWW"
+  )
+  tab.click("Spin")
+  lift_everything(tab)
+  expect tab.texts(css(".charm")) == ["WWW", "WWM", "李小龍", "李小明", "😀😀😀", "😀😀🐝"]
+  rings = tab.bounding_boxes(css(".charm circle"))
+  for i, letters in tab.bounding_boxes(css(".charm text")) {
+    expect letters.width.hypot(letters.height) < rings[i].width
+  }
+}
+
+test "a nameplate and a charm are shortened again once their rival is renamed" {
+  tab = open_list("Maple Street 12, Maple Street 14\nMaple Street 14, Maple Street 12")
+  lift_everything(tab)
+  helpers.start_renaming(tab, "Maple Street 14")
+  tab.type("New name", "Ben")
+  tab.click("Save")
+  expect tab.texts(css(".name")) == ["Maple Stree…", "Ben"]
+  expect tab.texts(css(".charm")) == ["M1", "Be"]
+}

@@ -30,3 +30,32 @@ test "however alike their names are, neighbors' badges differ and stay short" (
   expect plates.all((_, text) => unicode.display_width(text) <= 12)
   expect charms.all((_, text) => unicode.grapheme_count(text) <= 3)
 }
+
+fn badges(badge: Badge, list: Str) -> Text {
+  names = list.split(',').list()
+  badge.texts(Map.of_pairs(List.filled_by(names.size, i => (Neighbor(i), Text(names[i])))))
+    .values()
+    .join(",")
+}
+
+test badges {
+  :nameplate, "Maple Street 12,Maple Street 14,Oak Street 12" => "Maple…12,Maple…14,Oak Street …"
+  :nameplate, "Maple Street 12 East,Maple Street 14 East"     => "Maple…12 Eas,Maple…14 Eas"
+  :nameplate, "Bartholomewson,Bartholomewsen"                 => "Barth…omewso,Barth…omewse"
+  :nameplate, "Maple Street 1,Maple Street 12,Maple…12"       => "Maple…1,Maple…eet 12,Maple…12"
+  :charm, "Maple Street 1,Maple Street 12,Maple Street 14"    => "M1,M12,M14"
+  :charm, "Mark,Maria,Mary,Mary Ann"                          => "Mrk,Mri,Mry,MA"
+  :charm, "Al,Alan,Ben,Benny"                                 => "Al,Ala,Ben,Bnn"
+  :charm, "O'Neil,O’Brien"                                    => "O'N,O’B"
+  :charm, "O'Neil,O’Neil"                                     => "O',O’"
+  :charm, "\u{2068}Mark\u{2069},\u{200e}Matt"                 => "Mar,Mat"
+  :charm, "Aaa,Aaaa,Aaaaa,#3"                                 => "Aaa,Aa,#4,#3"
+}
+
+test "a full street whose names have no piece of their own is told apart by numbers" {
+  list = List.filled_by(24, i => if i < 12 { "a".repeat(9 + i) } else { "a".repeat(i - 4) + "b" })
+  for badge in Badge.all {
+    texts = badges(badge, list.join(","))
+    expect Set.of(texts.split(',').list()).size == 24 and texts.contains("#24")
+  }
+}

@@ -307,10 +307,13 @@ fn single_spaced(typed: Str) -> Text { unicode.words(typed).join(" ") }
 // Names that look the same, apart from their case, belong to the same neighbor.
 pub fn likeness(name: Str) -> Text { look(unicode.name_key(name)) }
 
-// Leaves out the marks that can't be seen, and writes every keyboard's apostrophe the same way.
+// One keyboard's apostrophe looks like another's.
 pub fn look(text: Str) -> Text {
-  visible = unicode.split_where(text, unicode.is_default_ignorable).join("")
-  single_spaced(unicode.split_where(visible, c => c is '’' | '‘' | 'ʼ').join("'"))
+  unicode.split_where(visible(text), c => c is '’' | '‘' | 'ʼ').join("'")
+}
+
+pub fn visible(text: Str) -> Text {
+  single_spaced(unicode.split_where(text, unicode.is_default_ignorable).join(""))
 }
 
 // A name has something to see, and fits on a house.
