@@ -1,5 +1,7 @@
 import test_tabs { BrowserTab, css, role, wait }
-import ../helpers { bead_count, beads_in, lift_everything, names, open_street }
+import ../helpers {
+  bead_count, beads_in, lift_everything, names, open_list, open_street, start_renaming,
+}
 
 with test_tabs
 
@@ -104,4 +106,28 @@ test "a renaming is dropped if another tab removes that neighbor" {
   expect tab.is_visible("New name")
   open_menu_of("Ben").click("Remove, with their favors")
   expect not tab.is_visible("New name")
+}
+
+fn half_rename_ada() -> BrowserTab {
+  tab = open_list("Ada, Ben")
+  start_renaming(tab, "Ada")
+  tab.type("New name", "Adel")
+  tab
+}
+
+test "a half-typed renaming stays open while another tab adds a neighbor" {
+  tab = half_rename_ada()
+  helpers.hang(open_street(), "Ben", "Cleo")
+  expect tab.value("New name") == "Adel"
+  tab.click("Save")
+  expect names(tab) == "Adel Ben Cleo" and bead_count(tab) == 2
+}
+
+test "a renaming closes when its neighbor is removed, and a newcomer keeps his name" {
+  (tab, other) = (half_rename_ada(), open_street())
+  other.click("Given and received")
+  other.click("Change Ada")
+  other.click("Remove, with their favors")
+  helpers.hang(other, "Dev", "Ben")
+  expect not tab.is_visible("New name") and names(tab) == "Ben Dev"
 }

@@ -119,6 +119,12 @@ test "a neighbor can be renamed, but not to another's name" {
   expect street.names.values() == ["Ada", "BEN", "Cleo"]
 }
 
+test "renaming a number that nobody has makes no house" {
+  var street = three_neighbors()
+  expect street.set_name(3, "Dev") fails _
+  expect street == three_neighbors()
+}
+
 test "a newcomer gets the last house, and none of the favors of someone who left" {
   var street = three_neighbors()
   street.move_out(0)
