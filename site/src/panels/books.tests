@@ -131,3 +131,33 @@ test "a renaming closes when its neighbor is removed, and a newcomer keeps his n
   helpers.hang(other, "Dev", "Ben")
   expect not tab.is_visible("New name") and names(tab) == "Ben Dev"
 }
+
+// Streets that another tab might save meanwhile, and what each is called after the renaming.
+fn other_save() -> (Str, Str?) {
+  each(
+    (`[0,"Ada"],[1,"Ben"]`, some("Adel Ben")),
+    (`[0,"Ada"]`, some("Adel")),
+    (`[0,"Ada"],[1,"Benny"]`, some("Adel Benny")),
+    (`[2,"Cleo"],[0,"ADA"]`, some("Cleo Adel")),
+    ("", none),
+    (`[1,"Ben"]`, none),
+    (`[0,"Dev"],[1,"Ben"]`, none),
+    (`[0,"Ben"],[1,"Ada"]`, none),
+  )
+}
+
+test "whatever another tab saves, a renaming falls on its own neighbor or on nobody" {
+  set_time_limit(3m)
+  (houses, renamed) = other_save()
+  (save, is_heard) = (`{"favors":[],"names":[` + houses + "]}", each(true, false))
+  tab = half_rename_ada()
+  tab.store(:local, "street", save, is_heard: is_heard)
+  expect tab.is_visible("New name") == (renamed is not none or not is_heard)
+
+  if tab.is_visible("New name") { tab.click("Save") }
+  expect not tab.is_visible("New name")
+  match renamed {
+    some(expected) => expect names(tab) == expected
+    none => expect tab.stored(:local, "street") == save
+  }
+}

@@ -239,13 +239,13 @@ pub fn Street.set_name(edit self, neighbor: Neighbor, typed: Str) fails Refusal 
 
   claim if (old self).has_no_lookalikes() { @has_no_lookalikes() }
 
-  // No favor changes, no other name does, and nobody changes houses.
+  // No favor changes, no other name does, and nobody moves in, out or along.
   claim @favors == old @favors
   claim every other: Neighbor {
     other == neighbor or @names.get(other) == (old @names).get(other)
   }
 
-  claim (old @names).keys().is_prefix_of(@names.keys())
+  claim @names.keys() == (old @names).keys()
 
   name = tidy_name(typed)
   key = likeness(name)
