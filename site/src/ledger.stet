@@ -6,7 +6,7 @@ import ./rules/badges { Badge }
 import ./rules/favor { Favor, Neighbor }
 import ./rules/favor_list
 import ./rules/lifting { lift_all }
-import ./rules/street { Street, Times }
+import ./rules/street { Refusal, Street, Times }
 
 var history = History<Street>.new(max_steps: 200)
 
@@ -47,8 +47,15 @@ pub fn replace_with(other: Street) { change(it => it = other) }
 pub fn add_one(done: Favor) { change(it => it.add(done, 1)) }
 pub fn take_back(done: Favor) { change(it => it.take_back(done)) }
 pub fn cut_string(done: Favor) { change(it => it.cut_string(done)) }
-pub fn rename(neighbor: Neighbor, name: Str) { change(it => it.set_name(neighbor, name)) }
 pub fn move_out(neighbor: Neighbor) { change(it => it.move_out(neighbor)) }
+
+// A save that this tab hasn't heard of may have given the number to someone else.
+pub fn rename(neighbor: Neighbor, known_as: Str, name: Str) {
+  change(it => {
+    if not it.still_has(neighbor, known_as) { fail Refusal.moved_out }
+    it.set_name(neighbor, name)
+  })
+}
 
 // These two write over whatever is saved, so they first look for a save that they haven't heard of.
 pub fn step_back() {

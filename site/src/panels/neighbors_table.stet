@@ -40,7 +40,9 @@ pub view NeighborsTable() {
   task drop_renaming {
     restart on ledger.street.names
 
-    @renaming = none
+    if @renaming is some(row) and not ledger.street.still_has(row.neighbor, row.name) {
+      @renaming = none
+    }
   }
 
   <p class="muted">

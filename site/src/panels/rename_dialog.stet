@@ -8,7 +8,7 @@ pub view RenameDialog(neighbor: Neighbor, name: Str, on.close) {
   var problem = ""
 
   fn save() {
-    ledger.rename(neighbor, @typed) catch refusal {
+    ledger.rename(neighbor, name, @typed) catch refusal {
       @problem = refusal.message
       return
     }

@@ -17,6 +17,7 @@ pub table Refusal | message: Str {
   no_name         | "A neighbor needs a name."
   long_name       | "A name can have up to 20 characters."
   name_taken      | "Another neighbor has that name."
+  moved_out       | "That neighbor no longer lives here."
   same_neighbor   | "A favor takes two different neighbors."
   no_house        | "The street has room for 24 neighbors."
   no_beads        | "The street has room for 999 favors."
@@ -67,7 +68,7 @@ pub fn Street.rebuild(names: Map<Neighbor, Text>, strings: [(Favor, Times)]) -> 
   }
 
   var built = Street()
-  for neighbor, name in names { built.restore_name(neighbor, name) }
+  for neighbor, name in names { built.build_house(neighbor, name) }
   for i, (favor, times) in strings {
     invariant every other: Favor {
       copies(built.favors, other) == times_listed(strings[..i], other)
@@ -80,7 +81,7 @@ pub fn Street.rebuild(names: Map<Neighbor, Text>, strings: [(Favor, Times)]) -> 
 }
 
 // A saved street may have two names with one likeness, and its link has to open.
-fn Street.restore_name(edit self, neighbor: Neighbor, typed: Str) fails Refusal {
+fn Street.build_house(edit self, neighbor: Neighbor, typed: Str) fails Refusal {
   name = tidy_name(typed)
   key = unicode.name_key(name)
   if @names.any((_, own) => unicode.name_key(own) == key) { fail Refusal.name_taken }
@@ -93,6 +94,11 @@ spec fn times_listed(strings: [(Favor, Times)], favor: Favor) -> Int {
 
 pub fn Street.name(self, neighbor: Neighbor) -> Text {
   @names.get(neighbor) else panic("nobody on the street has this number")
+}
+
+// A number is given out again once its neighbor has gone, so it takes a name to know them by.
+pub fn Street.still_has(self, neighbor: Neighbor, known_as: Str) -> Bool {
+  @names.get(neighbor) is some(own) and likeness(own) == likeness(known_as)
 }
 
 fn Street.find(self, name: Str) -> Neighbor? {
@@ -183,9 +189,14 @@ fn Street.move_in(edit self, typed: Str) -> Neighbor fails Refusal {
   proof count_houses(@names)
   name = tidy_name(typed)
   if @find(name) is some(known) { return known }
+  prove every other, own in @names {
+    not @is_called(other, name) and likeness(own) != likeness(name)
+  }
+
+  prove every _, own in @names { unicode.name_key(own) != unicode.name_key(name) }
   for neighbor in 0..max_neighbors {
     if @names.has(neighbor) { continue }
-    @set_name(neighbor, name)
+    @build_house(neighbor, name)
     return neighbor
   }
 
@@ -234,7 +245,7 @@ pub fn Street.set_name(edit self, neighbor: Neighbor, typed: Str) fails Refusal 
     other == neighbor or not (old self).is_called(other, typed)
   }
 
-  claim succeeds == (is_allowed(single_spaced(typed)) and is_free)
+  claim succeeds == ((old @names).has(neighbor) and is_allowed(single_spaced(typed)) and is_free)
   claim if fails { identical(self, old self) } else { @names.get(neighbor) == single_spaced(typed) }
 
   claim if (old self).has_no_lookalikes() { @has_no_lookalikes() }
@@ -247,6 +258,7 @@ pub fn Street.set_name(edit self, neighbor: Neighbor, typed: Str) fails Refusal 
 
   claim @names.keys() == (old @names).keys()
 
+  if not @names.has(neighbor) { fail Refusal.moved_out }
   name = tidy_name(typed)
   key = likeness(name)
   if @names.any((other, own) => other != neighbor and likeness(own) == key) {

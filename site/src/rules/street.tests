@@ -121,7 +121,7 @@ test "a neighbor can be renamed, but not to another's name" {
 
 test "renaming a number that nobody has makes no house" {
   var street = three_neighbors()
-  expect street.set_name(3, "Dev") fails _
+  expect street.set_name(3, "Dev") fails Refusal.moved_out
   expect street == three_neighbors()
 }
 
