@@ -33,6 +33,16 @@ test "an example only replaces someone's own street if they agree, and that can 
   expect bead_count(tab) == 63
 }
 
+test "the question is asked again if another tab has hung more favors than it spoke of" {
+  tab = helpers.open_list("Ada, Ben, 40")
+  tab.click("New street")
+  hang(open_street(), "Ben", "Cleo", times: "2")
+  tab.click("Replace it")
+  expect tab.has_text(css("dialog"), "so 42 favors would go") and bead_count(tab) == 42
+  tab.click("Replace it")
+  expect bead_count(tab) == 0
+}
+
 test "a pasted list is hung whole or not at all, and outlasts its dialog" {
   tab = open_street()
   tab.click("New street")

@@ -1,5 +1,7 @@
 import test_tabs { css }
-import ./helpers { bead_count, beads_in, hang, lift_everything, names, necklace, open_street }
+import ./helpers {
+  bead_count, beads_in, hang, lift_everything, names, necklace, open_list, open_street,
+}
 
 with test_tabs
 
@@ -27,6 +29,25 @@ test "a link asks before it replaces someone's own street" {
   friend = open_street(address: shared_address())
   friend.click(answer)
   expect names(friend).ends_with("Ines {last_name}")
+}
+
+test "wherever the page asks to replace a street, it says what would go and how to keep it" {
+  var tab = open_list("Ada, Ben, 40")
+  match each("link", "example", "new") {
+    "link" => tab = open_street(address: shared_address())
+    "example" => {
+      tab.click("Examples")
+      tab.click("Plum Court")
+    }
+    else => tab.click("New street")
+  }
+
+  expect tab.texts(css("dialog p")) == [
+    "It replaces the street that’s saved in this browser, so 40 favors would go. "
+      + "Undo brings them back only until a reload. Share keeps a copy, if you use it first.",
+  ]
+  tab.click("Keep mine")
+  expect bead_count(tab) == 40
 }
 
 test "a link that was cut short says so, and changes nothing" {

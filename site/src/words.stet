@@ -33,6 +33,19 @@ pub fn summary(plan: Lifting, lifted: Int) -> Text {
   "{so_far}, and {hanging} flowed onward."
 }
 
+// What it would cost to replace a street that has this many favors. Share is off while it has none.
+pub fn warning(count: Int) -> Text {
+  (lost, them) = match count {
+    0 => ("its houses and 0 favors", "them")
+    1 => (favors(count), "it")
+    else => (favors(count), "them")
+  }
+
+  when = if count == 0 { "once there’s a favor" } else { "if you use it first" }
+  "It replaces the street that’s saved in this browser, so {lost} would go. "
+    + "Undo brings {them} back only until a reload. Share keeps a copy, {when}."
+}
+
 pub fn times(count: Int) -> Text {
   match count {
     1 => "once"

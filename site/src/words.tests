@@ -12,3 +12,7 @@ expect summary_of("ab ba", 0)
 
 expect summary_of("ab bc ca", 1) == "All 3 favors came back around."
 expect summary_of("ab ab ba", 1) == "2 of 3 favors came back around, and 1 flowed onward."
+
+expect warning(1).contains("so 1 favor would go. Undo brings it back only until a reload.")
+expect warning(0).contains("so its houses and 0 favors would go.")
+expect warning(0).ends_with("Share keeps a copy, once there’s a favor.")
