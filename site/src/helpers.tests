@@ -1,4 +1,5 @@
-import test_tabs { BrowserTab, css, open_blank_tab, wait }
+import test_tabs { BoundingBox, BrowserTab, css, open_blank_tab, wait }
+import ./layout/point { Point }
 
 // Opens the page with few frames, which makes waiting for the necklaces cheap.
 pub fn open_street(address: Str = "/", browser: Str = "tab") -> BrowserTab {
@@ -55,6 +56,10 @@ pub fn start_renaming(tab: BrowserTab, name: Str) {
 
 pub fn names(tab: BrowserTab) -> Text { tab.texts(css(".name")).join(" ") }
 pub fn bead_count(tab: BrowserTab) -> Int { tab.count(css(".bead")) }
+
+pub fn center(box: BoundingBox) -> Point {
+  Point { x: box.x + box.width / 2.0, y: box.y + box.height / 2.0 }
+}
 
 // Whether a line reads from left to right, apart from the pieces that are isolated in it. This
 // follows Unicode's bidirectional algorithm, and knows the letters that the tests use.
