@@ -37,6 +37,22 @@ test "names stand on end only when they'd run into each other" {
   expect labels(street_of(24, "Adalbert", ground), ground).all(label => label.angle != 0.0)
 }
 
+test "a name is nearest to its own roof, whether it lies level or stands on end" {
+  ground = Ground { stage: each(Stage.wide, Stage.tall), curl: each(0.0, 1.0) }
+  houses = street_of(each(1..=24), each("Ada", "Adalbert", "Bartholomew Smith"), ground)
+  for label in labels(houses, ground) {
+    // One that stands on end is measured from its foot.
+    reach = if label.angle == 0.0 { 0.0 } else { text_width(label.text) * label.scale / 2.0 }
+    half = Point.upward(label.angle).turned_right() * reach
+    nearest = houses.min_by(house => {
+      away = label.middle - house.rooftop()
+      min((away - half).length(), (away + half).length())
+    })
+
+    expect nearest?.neighbor == label.neighbor
+  }
+}
+
 test "long names stay in the picture" {
   ground = Ground { stage: each(Stage.wide, Stage.tall), curl: each(0.0, 1.0) }
   for label in labels(street_of(each(1..=24), "Bartholomew Smith", ground), ground) {
