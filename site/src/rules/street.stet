@@ -80,7 +80,7 @@ pub fn Street.rebuild(names: Map<Neighbor, Text>, strings: [(Favor, Times)]) -> 
   built
 }
 
-// A saved street may have two names with one likeness, and its link has to open.
+// This lets in a name with another's likeness, since an older street's link has to open.
 fn Street.build_house(edit self, neighbor: Neighbor, typed: Str) fails Refusal {
   name = tidy_name(typed)
   key = unicode.name_key(name)
