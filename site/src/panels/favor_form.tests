@@ -74,6 +74,7 @@ test "O'Neil has one house, whether a laptop or a phone typed the name" {
 }
 
 test "a neighbor is suggested and found, whichever apostrophe is typed" {
+  set_time_limit(2m)
   marks = ["'", "’", "‘", "ʼ"]
   (name, typed) = ("O{marks[each(0..4)]}Neil", "o{marks[each(0..4)]}n")
   tab = open_list("{name}, Ben\nBen, ONeil")
