@@ -16,7 +16,7 @@ live saved =
 
 pub live street = @saved.value
 pub live is_unreadable = @saved.is_unreadable
-pub live plan = lift_all(@street.favors)
+pub live plan = lift_all(@street.beads())
 pub live nameplates = Badge.nameplate.texts(@street.names)
 pub live charms = Badge.charm.texts(@street.names)
 pub live can_undo = @history.can_undo()
@@ -44,7 +44,7 @@ pub fn record_list(list: Str) -> Int {
 }
 
 pub fn replace_with(other: Street) { change(it => it = other) }
-pub fn add_one(done: Favor) { change(it => it.add(done, 1)) }
+pub fn add_one(done: Favor) { change(it => it.add(done.on(none), 1)) }
 pub fn take_back(done: Favor) { change(it => it.take_back(done)) }
 pub fn cut_string(done: Favor) { change(it => it.cut_string(done)) }
 pub fn move_out(neighbor: Neighbor) { change(it => it.move_out(neighbor)) }

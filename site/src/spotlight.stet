@@ -35,8 +35,8 @@ pub fn bring_into_view(chosen: Subject) {
 pub fn lights_house(owner: Neighbor) -> Bool {
   match @subject {
     :everyone => true
-    :neighbor(who) =>
-      who == owner or ledger.street.favors.any(each => each.involves(who) and each.involves(owner))
+    :neighbor(who) => who == owner
+      or ledger.plan.strings[0].any(each => each.involves(who) and each.involves(owner))
     :necklace(index) => ledger.plan.necklaces[index].round.any(each => each.helper == owner)
   }
 }

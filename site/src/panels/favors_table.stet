@@ -18,7 +18,7 @@ Row is fields.Fields
 fn Row.between(self) -> Text { "from {isolated(@giver)} to {isolated(@receiver)}" }
 
 pub view FavorsTable() {
-  live rows = distinct(ledger.street.favors).map(favor => Row {
+  live rows = distinct(ledger.plan.strings[0]).map(favor => Row {
     favor,
     giver: ledger.street.name(favor.helper),
     receiver: ledger.street.name(favor.helped),

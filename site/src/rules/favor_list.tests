@@ -1,9 +1,9 @@
-import ./helpers { favors }
+import ./helpers { undated }
 
 test "lines may use commas, semicolons or tabs, and leave out a count of one" {
   read = add_to(Street(), "Ada, Ben, 2\r\n\r\nben;Cleo\nCleo\tSmith, J\t\t\n\"Smith, J\",Ada,1")
   expect read.names.values() == ["Ada", "Ben", "Cleo", "Smith, J"]
-  expect read.favors == favors("ab ab bc cd da")
+  expect read.favors == undated("ab ab bc cd da")
 }
 
 test "a quoted name may have a space beside it or a semicolon in it, and a nickname keeps its quotes" {
@@ -18,7 +18,7 @@ test "a quoted name may have a space beside it or a semicolon in it, and a nickn
 
 test "a tab that lines up a column after a comma is only a space" {
   read = add_to(Street(), each("Ada, Ben,\t3", "Ada,\tBen,\t3", "Ada, Ben, 3\t", "\tAda, Ben, 3"))
-  expect read.names.values() == ["Ada", "Ben"] and read.favors == favors("ab ab ab")
+  expect read.names.values() == ["Ada", "Ben"] and read.favors == undated("ab ab ab")
 }
 
 test "a line that changes its separator before the count is refused" {
@@ -30,7 +30,7 @@ test "a name may be a house number, or end in one" {
 }
 
 test "a list is added to the favors that are there" {
-  expect add_to(add_to(Street(), "Ada, Ben"), "Ben, Ada").favors == favors("ab ba")
+  expect add_to(add_to(Street(), "Ada, Ben"), "Ben, Ada").favors == undated("ab ba")
 }
 
 test "a bad line is reported by its number, counting blank ones" {

@@ -1,10 +1,34 @@
-import ./favor { Favor }
+import time
+import ./favor { DatedFavor, Day, Favor }
 
 // Reads a shorthand in which "ab bc" says that neighbor 0 helped 1, and 1 helped 2.
 pub fn favors(shorthand: Str) -> List<Favor> {
   shorthand.words()
     .list()
     .map(pair => Favor { helper: Int(pair[0] - 'a'), helped: Int(pair[1] - 'a') })
+}
+
+pub fn undated(shorthand: Str) -> List<DatedFavor> { favors(shorthand).map(each => each.on(none)) }
+
+pub fn day(written: Str) -> Day { time.Date.parse(written) else panic("{written} is no day") }
+
+pub fn in_order(dated: [DatedFavor]) -> List<DatedFavor> {
+  dated.sorted_by(each => (each.day.map(day => "{day}") else "", each.helper, each.helped))
+}
+
+// With only these, generated favors often share a day or a month.
+pub table When   | written: Str {
+  no_date        | ""
+  earliest       | "2000-01-01"
+  new_years_eve  | "2025-12-31"
+  first_of_march | "2026-03-01"
+  last_of_march  | "2026-03-31"
+  first_of_april | "2026-04-01"
+  latest         | "2099-12-31"
+}
+
+pub fn When.day(self) -> Day? {
+  if self == :no_date { none } else { day(@written) }
 }
 
 // With only five neighbors, generated favors often make loops.

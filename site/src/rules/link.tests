@@ -1,19 +1,24 @@
+import ./helpers { When, in_order, undated }
+import ./lifting
+
 type Few = Int where 0 <= it < 6
 
-test "a link gives back the same houses and the same necklaces" (
-  entered: List<(Few, Few, Few)>,
+test "a link gives back the same houses, days and necklaces" (
+  entered: List<(Few, Few, Few, When)>,
   leaver: Few,
 ) {
   var shared = Street()
-  for (giver, helped, extra) in entered {
-    _ = shared.record("Zoë \"{giver}\"", "Zoë \"{helped}\"", extra + 1) catch _ { continue }
+  for (giver, helped, extra, when) in entered {
+    _ = shared.record("Zoë \"{giver}\"", "Zoë \"{helped}\"", extra + 1, day: when.day()) catch _ {
+      continue
+    }
   }
 
   shared.move_out(leaver)
   opened = read_street(write(shared)) else panic("the link was refused")
   expect opened.names.keys() == shared.names.keys() and opened.names == shared.names
-  expect opened.favors == shared.favors.sorted()
-  expect lifting.lift_all(opened.favors).necklaces == lifting.lift_all(shared.favors).necklaces
+  expect in_order(opened.favors) == in_order(shared.favors)
+  expect lifting.lift_all(opened.beads()).necklaces == lifting.lift_all(shared.beads()).necklaces
 }
 
 fn forged(names: Str, strings: Str) -> Street? {
@@ -34,4 +39,23 @@ test "a link is refused unless its street could have been typed in" {
 
 test "a link is refused if a name is one letter under thousands of accents" {
   expect forged("[0,\"A{"\u{301}".repeat(30_000)}\"]", "") is none
+}
+
+fn forged_days(days: Str) -> Street? {
+  read_street(
+    codec.base64_url(`{"names":[[0,"Ada"],[1,"Ben"]],"strings":[],"days":{` + days + "}}")
+  )
+}
+
+test "a link is refused unless its days could have been typed in" {
+  expect forged_days(`"2024-02-29":[[0,1,1]]`) is not none
+  expect forged_days("\"{each("2026-02-29", "1999-12-31", "2100-01-01", "")}\":[[0,1,1]]") is none
+}
+
+// A link to the street that's already there is known by its text, and replaces nothing.
+test "a street with no dates has the link that it had before there were any" {
+  older = "eyJuYW1lcyI6W1swLCJBZGEiXSxbMSwiQmVuIl0sWzIsIkNsZW8iXV0sInN0cmluZ3MiOltbMCwxLDNdLFsxLDIs"
+    + "MV0sWzIsMCwxXV19"
+  opened = read_street(older) else panic("the link was refused")
+  expect opened.favors == undated("ab ab ab bc ca") and write(opened) == older
 }

@@ -1,8 +1,7 @@
 // Who lives on a street, and the favors that they've done for each other.
 import json { Json }
 import unicode
-import ./favor { Favor, Neighbor, max_neighbors }
-import ./necklace { copies }
+import ./favor { DatedFavor, Day, Favor, Neighbor, max_neighbors }
 
 // Every favor is drawn as a bead of its own, and more than this would be a blur.
 pub const max_favors = 999
@@ -26,7 +25,7 @@ pub table Refusal | message: Str {
 // `names` is in the order of the houses.
 pub type Street {
   pub readonly names: Map<Neighbor, Text> = Map(),
-  pub readonly favors: List<Favor> = [],
+  pub readonly favors: List<DatedFavor> = [],
 }
   claim @favors.size <= max_favors
   // Every bead has two different balconies to hang between.
@@ -48,7 +47,7 @@ pub Street is Json
 pub fn Street.new() -> Street { Street {} }
 
 // Everyone keeps their number, and so their color and their place in a tie between loops.
-pub fn Street.rebuild(names: Map<Neighbor, Text>, strings: [(Favor, Times)]) -> Street
+pub fn Street.rebuild(names: Map<Neighbor, Text>, rows: [(DatedFavor, Times)]) -> Street
     fails Refusal {
   claim if succeeds {
     every neighbor: Neighbor { result.names.has(neighbor) == names.has(neighbor) }
@@ -59,7 +58,7 @@ pub fn Street.rebuild(names: Map<Neighbor, Text>, strings: [(Favor, Times)]) -> 
   }
 
   claim if succeeds {
-    every favor: Favor { copies(result.favors, favor) == times_listed(strings, favor) }
+    every favor: DatedFavor { result.favors.count_of(favor) == times_listed(rows, favor) }
   }
 
   // A stranger's link can't bring a name that's large enough to stall the page.
@@ -69,9 +68,9 @@ pub fn Street.rebuild(names: Map<Neighbor, Text>, strings: [(Favor, Times)]) -> 
 
   var built = Street()
   for neighbor, name in names { built.build_house(neighbor, name) }
-  for i, (favor, times) in strings {
-    invariant every other: Favor {
-      copies(built.favors, other) == times_listed(strings[..i], other)
+  for i, (favor, times) in rows {
+    invariant every other: DatedFavor {
+      built.favors.count_of(other) == times_listed(rows[..i], other)
     }
 
     built.add(favor, times)
@@ -88,9 +87,11 @@ fn Street.build_house(edit self, neighbor: Neighbor, typed: Str) fails Refusal {
   @names[neighbor] = name
 }
 
-spec fn times_listed(strings: [(Favor, Times)], favor: Favor) -> Int {
-  strings.sum(((listed, times)) => if listed == favor { times } else { 0 })
+spec fn times_listed(rows: [(DatedFavor, Times)], favor: DatedFavor) -> Int {
+  rows.sum(((listed, times)) => if listed == favor { times } else { 0 })
 }
+
+pub fn Street.beads(self) -> List<Favor> { @favors.map(favor => favor.bead()) }
 
 pub fn Street.name(self, neighbor: Neighbor) -> Text {
   @names.get(neighbor) else panic("nobody on the street has this number")
@@ -133,12 +134,13 @@ pub spec fn Street.accepts(self, helper: Str, helped: Str, times: Times) -> Bool
 }
 
 // Anyone who's new to the street gets the next house along.
-pub fn Street.record(edit self, helper: Str, helped: Str, times: Times) -> Favor fails Refusal {
+pub fn Street.record(edit self, helper: Str, helped: Str, times: Times, day: Day? = none) -> Favor
+    fails Refusal {
   claim succeeds == (old self).accepts(helper, helped, times)
   claim if fails {
     identical(self, old self)
   } else {
-    @favors == old @favors + List.filled(times, result)
+    @favors == old @favors + List.filled(times, result.on(day))
   }
 
   // The favor goes from the first name to the second, and nobody else moves in.
@@ -166,7 +168,7 @@ pub fn Street.record(edit self, helper: Str, helped: Str, times: Times) -> Favor
     fail Refusal.same_neighbor
   }
 
-  grown.add(favor, times)
+  grown.add(favor.on(day), times)
   self = grown
   favor
 }
@@ -204,7 +206,7 @@ fn Street.move_in(edit self, typed: Str) -> Neighbor fails Refusal {
 }
 
 // Hangs beads between two neighbors who already live here.
-pub fn Street.add(edit self, favor: Favor, times: Times) fails Refusal {
+pub fn Street.add(edit self, favor: DatedFavor, times: Times) fails Refusal {
   spec has_balconies = (old @names).has(favor.helper) and (old @names).has(favor.helped)
   claim succeeds
     == (has_balconies and favor.helper != favor.helped and old @favors.size + times <= max_favors)
@@ -219,25 +221,24 @@ pub fn Street.add(edit self, favor: Favor, times: Times) fails Refusal {
 
 // Takes one bead off a string.
 pub fn Street.take_back(edit self, favor: Favor) {
-  claim copies(@favors, favor) == max(copies(old @favors, favor) - 1, 0)
-  claim every other: Favor {
-    other == favor or copies(@favors, other) == copies(old @favors, other)
+  claim @beads().count_of(favor) == max((old self).beads().count_of(favor) - 1, 0)
+  claim every other: DatedFavor {
+    other.bead() == favor or @favors.count_of(other) == (old @favors).count_of(other)
   }
 
   claim identical(@names, old @names)
 
-  _ = @favors.remove(@favors.find(favor) else return)
+  _ = @favors.remove(@favors.find_where(other => other.bead() == favor) else return)
 }
 
 pub fn Street.cut_string(edit self, favor: Favor) {
-  claim not @favors.has(favor)
-  claim every other: Favor {
-    other == favor or copies(@favors, other) == copies(old @favors, other)
+  claim every other: DatedFavor {
+    @favors.count_of(other) == if other.bead() == favor { 0 } else { (old @favors).count_of(other) }
   }
 
   claim identical(@names, old @names)
 
-  @favors.retain(other => other != favor)
+  @favors.retain(other => other.bead() != favor)
 }
 
 pub fn Street.set_name(edit self, neighbor: Neighbor, typed: Str) fails Refusal {
@@ -278,13 +279,13 @@ pub fn Street.move_out(edit self, neighbor: Neighbor) {
   }
 
   claim @names.keys() == (old @names).keys().filter(other => other != neighbor)
-  claim every favor: Favor {
+  claim every favor: DatedFavor {
     if favor.helper != neighbor and favor.helped != neighbor {
-      copies(@favors, favor) == copies(old @favors, favor)
+      @favors.count_of(favor) == (old @favors).count_of(favor)
     }
   }
 
-  @favors.retain(favor => not favor.involves(neighbor))
+  @favors.retain(favor => not favor.bead().involves(neighbor))
   remove_house(edit @names, neighbor)
 }
 

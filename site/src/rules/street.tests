@@ -1,4 +1,4 @@
-import ./helpers { favors }
+import ./helpers { When, day, favors, in_order, undated }
 import ./link
 
 fn three_neighbors() -> Street {
@@ -14,7 +14,7 @@ test "a name is the same neighbor whatever its case and its extra spaces" {
   _ = street.record(" Mrs  Öz ", "Ben", 1)
   _ = street.record("BEN", "mrs öz", 2)
   expect street.names.values() == ["Mrs Öz", "Ben"]
-  expect street.favors == favors("ab ba ba")
+  expect street.favors == undated("ab ba ba")
 }
 
 test "Jo Ann and Joann are two neighbors, and so are Zoë and Zoe" {
@@ -24,14 +24,14 @@ test "Jo Ann and Joann are two neighbors, and so are Zoë and Zoe" {
   _ = street.record("Zoë", "Zoe", 1)
   _ = street.record("zoe", "Zoe\u{308}", 1)
   expect street.names.values() == ["Jo Ann", "Joann", "Zoë", "Zoe"]
-  expect street.favors == favors("ab ba cd dc")
+  expect street.favors == undated("ab ba cd dc")
 }
 
 test "a name that was copied with a chat's invisible marks is the same neighbor" {
   var street = Street()
   _ = street.record("Ada", "Ben", 1)
   _ = street.record("\u{2068}Ben\u{2069}", "Ada\u{200e}", 1)
-  expect street.names.values() == ["Ada", "Ben"] and street.favors == favors("ab ba")
+  expect street.names.values() == ["Ada", "Ben"] and street.favors == undated("ab ba")
 }
 
 type Place = Int where 0 <= it <= 6
@@ -46,7 +46,7 @@ test "a mark that can't be seen makes no difference, wherever it is in a name" (
   expect street.record(first, second, 1) fails Refusal.same_neighbor
   _ = street.record("Ada", first, 1)
   _ = street.record(second, "Ada", 1)
-  expect street.favors == favors("ab ba")
+  expect street.favors == undated("ab ba")
   expect street.set_name(0, second) fails Refusal.name_taken
 }
 
@@ -62,7 +62,7 @@ test "any apostrophe stands for any other, wherever it is in a name" (at: Place)
   _ = street.record(second, "Ada", 1)
   expect street.set_name(0, second) fails Refusal.name_taken
   _ = street.record("Ada", "jo ann", 1)
-  expect street.names.values() == ["Ada", first, "jo ann"] and street.favors == favors("ab ba ac")
+  expect street.names.values() == ["Ada", first, "jo ann"] and street.favors == undated("ab ba ac")
 }
 
 test "a street that already has two names that look alike still opens, and can be shared" {
@@ -108,8 +108,8 @@ test "a bead can be taken back, or its whole string cut" {
   var fewer = three_neighbors(), cut = three_neighbors()
   fewer.take_back(favors("ab")[0])
   cut.cut_string(favors("ab")[0])
-  expect fewer.favors == favors("ab bc ca")
-  expect cut.favors == favors("bc ca")
+  expect fewer.favors == undated("ab bc ca")
+  expect cut.favors == undated("bc ca")
 }
 
 test "a neighbor can be renamed, but not to another's name" {
@@ -129,7 +129,7 @@ test "a newcomer gets the last house, and none of the favors of someone who left
   var street = three_neighbors()
   street.move_out(0)
   _ = street.record("Dev", "Cleo", 1)
-  expect street.favors == favors("bc ac")
+  expect street.favors == undated("bc ac")
   expect json.decode<Street>(json.encode(street)).names.values() == ["Ben", "Cleo", "Dev"]
 }
 
@@ -137,6 +137,16 @@ test "a saved street is refused if a favor has no balcony" {
   expect json.try_decode<Street>(`{"names":[[0,"A"],[1,"B"]],"favors":[{"helper":0,"helped":1}]}`)
     is not none
   expect json.try_decode<Street>(`{"names":[[0,"A"]],"favors":[{"helper":0,"helped":1}]}`) is none
+}
+
+fn saved_on(written: Str) -> Street? {
+  favor = `{"helper":0,"helped":1,"day":"` + written + `"}`
+  json.try_decode<Street>(`{"names":[[0,"A"],[1,"B"]],"favors":[` + favor + "]}")
+}
+
+test "a saved day is read as it's written, and refused unless it could have been typed in" {
+  expect saved_on("2024-02-29")?.favors == [favors("ab")[0].on(day("2024-02-29"))]
+  expect saved_on(each("2026-02-29", "1999-12-31", "2100-01-01", "3/4/2026")) is none
 }
 
 fn saved_with(names: [Str]) -> Street? {
@@ -169,14 +179,14 @@ table Person | tidy: Str | sloppy: Str {
 }
 
 type Step =
-  | enter(Person, Person, Times)
+  | enter(Person, Person, Times, When)
   | take_back(Person, Person)
   | cut(Person, Person)
   | rename(Person, Person)
   | remove(Person)
 
 data Resident { turn: Neighbor, person: Person }
-data Model { houses: List<Resident> = [], beads: List<Favor> = [] }
+data Model { houses: List<Resident> = [], beads: List<DatedFavor> = [] }
 
 fn Model.turn(self, person: Person) -> Neighbor? {
   @houses.first_where(house => house.person == person)?.turn
@@ -196,24 +206,24 @@ fn Model.welcome(edit self, person: Person) -> Neighbor {
 
 fn take_step(step: Step, edit street: Street, edit model: Model) {
   match step {
-    :enter(from, to, times) => if from == to {
+    :enter(from, to, times, when) => if from == to {
       expect street.record(from.sloppy, unicode.upper(to.tidy), times) fails Refusal.same_neighbor
     } else if model.beads.size + times > 999 {
-      expect street.record(from.sloppy, to.sloppy, times) fails Refusal.no_beads
+      expect street.record(from.sloppy, to.sloppy, times, day: when.day()) fails Refusal.no_beads
     } else {
-      _ = street.record(from.sloppy, to.sloppy, times)
-      done = Favor { helper: model.welcome(from), helped: model.welcome(to) }
+      _ = street.record(from.sloppy, to.sloppy, times, day: when.day())
+      done = DatedFavor { day: when.day(), helper: model.welcome(from), helped: model.welcome(to) }
       model.beads.grow_by(times, done)
     }
     :take_back(from, to) => {
       done = model.between(from, to) else return
       street.take_back(done)
-      _ = model.beads.remove(model.beads.find(done) else return)
+      _ = model.beads.remove(model.beads.find_where(bead => bead.bead() == done) else return)
     }
     :cut(from, to) => {
       done = model.between(from, to) else return
       street.cut_string(done)
-      model.beads.retain(bead => bead != done)
+      model.beads.retain(bead => bead.bead() != done)
     }
     :rename(from, to) => {
       turn = model.turn(from) else return
@@ -247,7 +257,7 @@ test "after any changes, a street, its save and its link agree with a plain mode
     for found in [street, saved, linked] {
       expect found.names.keys() == model.houses.map(house => house.turn)
       expect found.names.values() == model.houses.map(house => Text(house.person.tidy))
-      expect found.favors.sorted() == model.beads.sorted()
+      expect in_order(found.favors) == in_order(model.beads)
     }
   }
 }
