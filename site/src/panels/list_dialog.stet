@@ -27,14 +27,15 @@ pub view ListButton() {
       <form on.submit={submit()} on.input={@problem = ""}>
         <h2>"Paste a list"</h2>
         <p class="muted">
-          "On each line, put who helped, whom they helped, and how many times. "
+          "On each line, put who helped, whom they helped, how many times, and the date if you "
+          "know it. "
           "Columns from a spreadsheet work too, without their headings."
         </p>
         <textarea
           aria-label="List of favors"
           autofocus
           rows="8"
-          placeholder="Ada, Ben, 3\nBen, Cleo, 1"
+          placeholder="Ada, Ben, 3, 2026-03-14\nBen, Cleo, 1"
           value={edit @list}
         ></textarea>
         if not @problem.is_empty() { <p class="danger" role="alert">{@problem}</p> }

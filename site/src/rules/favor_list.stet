@@ -1,16 +1,18 @@
 // Reads a list of favors, as it's typed or pasted from a spreadsheet.
 import csv
+import time
 import unicode
 import ./direction { isolated }
+import ./favor { Day }
 import ./street { Street, Times }
 
 pub data BadLine { number: Int, reason: Text }
 
-data Entry { helper: Text, helped: Text, times: Times }
+data Entry { helper: Text, helped: Text, times: Times, day: Day? }
 type Line = blank | entry(Entry) | unreadable(reason: Text)
 
-// Each line has a helper, whom they helped, and how many times if it was more than once. Returns
-// the street with all of those favors added.
+// Each line has a helper, whom they helped, how many times if it was more than once, and perhaps a
+// date. Returns the street with all of those favors added.
 pub fn add_to(before: Street, list: Str) -> Street fails BadLine {
   claim if succeeds { adds_just(read_lines(list), before, result) }
 
@@ -36,12 +38,13 @@ spec fn bead_count(line: Line) -> Int {
   if line is :entry(entry) { entry.times } else { 0 }
 }
 
-// The line's beads, which begin at `first`, go from its first name to its second.
+// The line's beads, which begin at `first`, go from its first name to its second, on its day.
 spec fn is_hung(line: Line, on: Street, first: Int) -> Bool {
   :entry(entry) = line else return line is :blank
   0 <= first and first + entry.times <= on.favors.size and every i in first..first + entry.times {
     on.is_called(on.favors[i].helper, entry.helper)
       and on.is_called(on.favors[i].helped, entry.helped)
+      and on.favors[i].day == entry.day
   }
 }
 
@@ -71,7 +74,12 @@ fn record_line(edit grown: Street, line: Line) fails Problem {
 
   match line {
     :blank => {}
-    :entry(entry) => _ = grown.record(entry.helper, entry.helped, entry.times) catch refusal {
+    :entry(entry) => _ = grown.record(
+      entry.helper,
+      entry.helped,
+      entry.times,
+      day: entry.day,
+    ) catch refusal {
       fail Problem { reason: refusal.message }
     }
     :unreadable(reason) => fail Problem { reason }
@@ -83,18 +91,37 @@ fn read_lines(list: Str) -> List<Line> {
 }
 
 fn read_line(line: Str) -> Line fails Problem {
-  (helper, helped, count) = match cells(line) {
+  (helper, helped, count, date) = match cells(line) {
     [] => return :blank
-    [first, second] => (first, second, "1")
-    [first, second, third] => (first, second, third)
-    else => fail Problem { reason: "Write it like this: Ada, Ben, 3" }
+    [first, second] => (first, second, "", "")
+    [first, second, third] if looks_like_date(third) => (first, second, "", third)
+    [first, second, third] => (first, second, third, "")
+    [first, second, third, fourth] if not looks_like_date(third) => (first, second, third, fourth)
+    else => fail Problem { reason: "Write it like this: Ada, Ben, 3, 2026-03-14" }
   }
 
-  times = Times.of(count.to_int() else 0) else fail Problem {
-    reason: "“{isolated(count)}” isn't a number from 1 to {street.max_favors}.",
-  }
+  :entry(Entry { helper, helped, times: read_count(count), day: read_day(date) })
+}
 
-  :entry(Entry { helper, helped, times })
+fn read_count(cell: Str) -> Times fails Problem {
+  if cell.is_empty() { return 1 }
+  Times.of(cell.to_int() else 0)
+    else fail Problem { reason: "“{isolated(cell)}” isn't a number from 1 to {street.max_favors}." }
+}
+
+fn read_day(cell: Str) -> Day? fails Problem {
+  if cell.is_empty() { return none }
+  if time.Date.parse(cell) is some(date) and Day.of(date) is some(day) { return day }
+  fail Problem {
+    reason: "“{isolated(cell)}” isn't a day from 2000 to 2099, written like 2026-03-14.",
+  }
+}
+
+// This takes in "3/4/26" and "4 March 2026" too, so that they're refused as dates, and can't pass
+// for the end of a name.
+fn looks_like_date(text: Str) -> Bool {
+  numbers = unicode.split_where(text, c => not c.is_digit()).filter(digits => not digits.is_empty())
+  numbers.size >= 3 or (numbers.size == 2 and numbers.any(digits => digits.size == 4))
 }
 
 const stray_quote = "It has a stray quotation mark."
@@ -128,8 +155,13 @@ fn choose_separator(outline: Str) -> csv.Separator fails Problem {
   separator: csv.Separator = if has_columns { '\t' } else if outline.has(';') { ';' } else { ',' }
 
   // In "Ada; Ben, 3", Ada hardly helped someone called "Ben, 3".
-  is_entry_by_every_mark =
-    pieces.size == 2 or (pieces.size == 3 and pieces[2].to_float() is not none)
+  is_entry_by_every_mark = match pieces {
+    [_, _] => true
+    [_, _, last] => last.to_float() is not none or looks_like_date(last)
+    [_, _, count, date] => count.to_float() is not none and looks_like_date(date)
+    else => false
+  }
+
   has_mark_in_cell = outline.split(separator).any(cell => unicode.trim(cell).chars.any(is_mark))
   if is_entry_by_every_mark and has_mark_in_cell {
     fail Problem { reason: "It mixes tabs, commas or semicolons. Keep to one of them." }

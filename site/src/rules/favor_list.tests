@@ -1,4 +1,4 @@
-import ./helpers { undated }
+import ./helpers { When, dated, undated }
 
 test "lines may use commas, semicolons or tabs, and leave out a count of one" {
   read = add_to(Street(), "Ada, Ben, 2\r\n\r\nben;Cleo\nCleo\tSmith, J\t\t\n\"Smith, J\",Ada,1")
@@ -29,6 +29,56 @@ test "a name may be a house number, or end in one" {
   expect add_to(Street(), "Ada, 3\nAda, Ben 3").names.values() == ["Ada", "3", "Ben 3"]
 }
 
+test "a line may end with a date, and then a missing or empty count means once" {
+  line = each(
+    "Ada, Ben, 2024-02-29",
+    "Ada\tBen\t\t2024-02-29",
+    "Ada;Ben;;2024-02-29;",
+    "Ada, Ben, 1, 2024-02-29",
+  )
+  expect add_to(Street(), line).favors == dated("2024-02-29", "ab")
+}
+
+test "only the lines that have a date are dated" {
+  read = add_to(Street(), "Ada, Ben, 2, 2099-12-31\nAda, 3\nAda, Ben, 2000-01-01\nAda, 2026-03-14")
+  expect read.names.values() == ["Ada", "Ben", "3", "2026-03-14"]
+  expect read.favors
+    == dated("2099-12-31", "ab ab") + undated("ac") + dated("2000-01-01", "ab") + undated("ad")
+}
+
+test "an impossible date, or one written another way, is refused as a date" {
+  date = each(
+    "2026-02-29",
+    "2026-13-01",
+    "1999-12-31",
+    "2100-01-01",
+    "3/4/2026",
+    "4.3.26",
+    "2026-3-14",
+    "2026-03",
+    "4 March 2026",
+    "2026-03-14T09:00",
+  )
+  reason = "“{date}” isn't a day from 2000 to 2099, written like 2026-03-14."
+  expect add_to(Street(), "Ada, Ben\nAda, Ben, {each("", "1, ")}{date}") fails BadLine {
+    number: 2,
+    reason,
+  }
+}
+
+test "a date never ends up in a name because the line changed its separator" {
+  start = each(
+    "Ada; Ben, ",
+    "Ada; Ben, 3, ",
+    "Ada; Ben, 3; ",
+    "Ada, Ben\t",
+    "Ada, Ben, 3\t",
+    "Ada, Ben\t\t",
+  )
+  line = start + each("2026-03-14", "2026-02-29", "3/4/2026")
+  expect add_to(Street(), "Ada, Ben\n{line}") fails BadLine { number: 2, .. }
+}
+
 test "a list is added to the favors that are there" {
   expect add_to(add_to(Street(), "Ada, Ben"), "Ben, Ada").favors == undated("ab ba")
 }
@@ -40,6 +90,10 @@ test "a bad line is reported by its number, counting blank ones" {
     "Ada, Ben, -1",
     "Ada, Ben, two",
     "Ada, Ben, 1, 2",
+    "Ada, Ben, 2026-03-14, 2",
+    "Ada, Ben, 1, 2026-03-14, 2",
+    "Ada, Ben, 0, 2026-03-14",
+    "Ada, , 2026-03-14",
     "Ada, ada",
     ", Ben",
     "\"Ada, Ben",
@@ -105,6 +159,7 @@ data Row {
   helper: Spelling,
   helped: Spelling,
   count: Count?,
+  when: When,
   separator: Separator,
   is_padded: Bool,
 }
@@ -114,9 +169,15 @@ test "pasting a list does what entering its rows one by one does" (rows: List<Ro
   for i, row in rows {
     count = row.count.map(number => "{number}") else ""
     list += [row.helper.cell, row.helped.cell, count].join(row.separator.mark)
+    if row.when != :no_date { list += row.separator.mark + row.when.written }
     list += if row.is_padded { "{row.separator.mark}\r\n" } else { "\n" }
 
-    _ = entered.record(row.helper.name, row.helped.name, row.count else 1) catch refusal {
+    _ = entered.record(
+      row.helper.name,
+      row.helped.name,
+      row.count else 1,
+      day: row.when.day(),
+    ) catch refusal {
       expect add_to(Street(), list) fails BadLine { number: i + 1, reason: refusal.message }
       return
     }
@@ -152,4 +213,19 @@ test "a spreadsheet's row is read by its columns, and refused if it lacks a name
   } else if not row.is_blank() {
     expect add_to(Street(), row) fails BadLine { .. }
   }
+}
+
+test "however a dated line mixes its separators, it's read as it was meant or else refused" (
+  helper: Spelling,
+  helped: Spelling,
+  count: Count?,
+) {
+  set_time_limit(3m)
+  var line = "{helper.cell}{gaps[each(0..gaps.size)]}{helped.cell}"
+  if count is some(number) { line += "{gaps[each(0..gaps.size)]}{number}" }
+  pasted = add_to(Street(), "{line}{gaps[each(0..gaps.size)]}2026-03-14") catch _ { return }
+
+  var entered = Street()
+  _ = entered.record(helper.name, helped.name, count else 1, day: helpers.day("2026-03-14"))
+  expect pasted == entered
 }

@@ -12,8 +12,12 @@ pub fn undated(shorthand: Str) -> List<DatedFavor> { favors(shorthand).map(each 
 
 pub fn day(written: Str) -> Day { time.Date.parse(written) else panic("{written} is no day") }
 
-pub fn in_order(dated: [DatedFavor]) -> List<DatedFavor> {
-  dated.sorted_by(each => (each.day.map(day => "{day}") else "", each.helper, each.helped))
+pub fn dated(written: Str, shorthand: Str) -> List<DatedFavor> {
+  favors(shorthand).map(each => each.on(day(written)))
+}
+
+pub fn in_order(kept: [DatedFavor]) -> List<DatedFavor> {
+  kept.sorted_by(each => (each.day.map(day => "{day}") else "", each.helper, each.helped))
 }
 
 // With only these, generated favors often share a day or a month.

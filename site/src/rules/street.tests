@@ -1,4 +1,4 @@
-import ./helpers { When, day, favors, in_order, undated }
+import ./helpers { When, dated, favors, in_order, undated }
 import ./link
 
 fn three_neighbors() -> Street {
@@ -145,7 +145,7 @@ fn saved_on(written: Str) -> Street? {
 }
 
 test "a saved day is read as it's written, and refused unless it could have been typed in" {
-  expect saved_on("2024-02-29")?.favors == [favors("ab")[0].on(day("2024-02-29"))]
+  expect saved_on("2024-02-29")?.favors == dated("2024-02-29", "ab")
   expect saved_on(each("2026-02-29", "1999-12-31", "2100-01-01", "3/4/2026")) is none
 }
 
