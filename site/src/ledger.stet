@@ -3,7 +3,7 @@ import storage
 import extra/undo { History }
 import ./examples { Example }
 import ./rules/badges { Badge }
-import ./rules/favor { Favor, Neighbor }
+import ./rules/favor { Day, Favor, Neighbor }
 import ./rules/favor_list
 import ./rules/lifting { lift_all }
 import ./rules/street { Refusal, Street, Times }
@@ -30,8 +30,8 @@ task catch_up {
   }
 }
 
-pub fn record(helper: Str, helped: Str, times: Times) -> Favor {
-  change(it => it.record(helper, helped, times))
+pub fn record(helper: Str, helped: Str, times: Times, day: Day?) -> Favor {
+  change(it => it.record(helper, helped, times, day: day))
 }
 
 // Returns how many favors the list had. If it has a bad line, none of them are added.

@@ -1,20 +1,23 @@
 // Where someone enters who helped whom, and how many times.
 import icons { Icon }
+import locale
+import time
 import widgets/combobox { Combobox }
 import widgets/toasts
 import ../ledger
 import ../rules/direction { isolated }
-import ../rules/street { Times, likeness, max_favors }
+import ../rules/street { Times, day_of, likeness, max_favors }
 import ../words
 
 pub view FavorForm() {
   var giver = ""
   var receiver = ""
   var count = "1"
+  var when = locale.local_date(Clock.now())
   var problem = ""
 
   fn submit() {
-    @problem = hang(@giver, @receiver, @count) else ""
+    @problem = hang(@giver, @receiver, @count, @when) else ""
     if not @problem.is_empty() { return }
     (@giver, @receiver, @count) = ("", "", "1")
     Window.focus("helper")
@@ -29,18 +32,20 @@ pub view FavorForm() {
       <label>
         "How many times?" <input inputmode="numeric" autocomplete="off" value={edit @count}/>
       </label>
-      <button><Icon name={icons.plus}/>"Hang it up"</button>
+      <label>"When?" <input type="date" value={edit @when}/></label>
     </div>
+    <button><Icon name={icons.plus}/>"Hang it up"</button>
     if not @problem.is_empty() { <p class="danger" role="alert">{@problem}</p> }
   </form>
 }
 
 // Returns what's wrong with the form, if anything is.
-fn hang(giver: Str, receiver: Str, count: Str) -> Text? {
+fn hang(giver: Str, receiver: Str, count: Str, when: time.Date?) -> Text? {
   if giver.is_blank() { return "Say who helped." }
   if receiver.is_blank() { return "Say whom they helped." }
   times = Times.of(count.trim().to_int() else 0) else return "Give a number from 1 to {max_favors}."
-  favor = ledger.record(giver, receiver, times) catch refusal { return refusal.message }
+  day = day_of(when) catch refusal { return refusal.message }
+  favor = ledger.record(giver, receiver, times, day) catch refusal { return refusal.message }
 
   toasts.show("{words.deed(favor, ledger.street)} {words.times(times)}.", kind: :success)
   none

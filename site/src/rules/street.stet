@@ -1,5 +1,6 @@
 // Who lives on a street, and the favors that they've done for each other.
 import json { Json }
+import time
 import unicode
 import ./favor { DatedFavor, Day, Favor, Neighbor, max_neighbors }
 
@@ -18,6 +19,7 @@ pub table Refusal | message: Str {
   name_taken      | "Another neighbor has that name."
   moved_out       | "That neighbor no longer lives here."
   same_neighbor   | "A favor takes two different neighbors."
+  far_day | "A date has to be from 2000 to 2099."
   no_house        | "The street has room for 24 neighbors."
   no_beads        | "The street has room for 999 favors."
 }
@@ -293,6 +295,15 @@ fn remove_house(edit names: Map<Neighbor, Text>, neighbor: Neighbor) {
   claim names.keys() == (old names).keys().filter(other => other != neighbor)
 
   names.retain((other, _) => other != neighbor)
+}
+
+// A date field may be empty, or have any year.
+pub fn day_of(entered: time.Date?) -> Day? fails Refusal {
+  claim succeeds == (if entered is some(date) { 2000 <= date.year <= 2099 })
+  claim if succeeds { result == entered }
+
+  date = try entered
+  some(Day.of(date) else fail Refusal.far_day)
 }
 
 fn tidy_name(typed: Str) -> Text fails Refusal {
