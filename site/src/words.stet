@@ -1,12 +1,26 @@
 // The sentences in which the page tells a street's story.
+import time { YearMonth }
 import ./rules/direction { isolated }
 import ./rules/favor { Favor }
 import ./rules/figures { Standing }
 import ./rules/lifting { Lifting }
 import ./rules/necklace { Necklace }
+import ./rules/period { Period }
 import ./rules/street { Street }
 
 pub fn favors(count: Int) -> Text { count.with_noun("favor", "favors") }
+
+fn month(named: YearMonth) -> Text { "{time.month_names[named.month - 1]} {named.year}" }
+
+pub fn title(named: Period) -> Text {
+  match named {
+    :all_time => "All time"
+    :no_date => "No date"
+    :months(first, last) if first == last => month(first)
+    :months(first, _) if named == Period.year(first.year) => "{first.year}"
+    :months(first, last) => "{month(first)} to {month(last)}"
+  }
+}
 
 pub fn story(told: Necklace, on: Street) -> Text {
   helped = told.round.map(favor => isolated(on.name(favor.helped))).join(", who helped ")

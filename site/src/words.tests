@@ -16,3 +16,8 @@ expect summary_of("ab ab ba", 1) == "2 of 3 favors came back around, and 1 flowe
 expect warning(1).contains("so 1 favor would go. Undo brings it back only until a reload.")
 expect warning(0).contains("so its houses and 0 favors would go.")
 expect warning(0).ends_with("Share keeps a copy, once there’s a favor.")
+
+expect title(helpers.month("2026-03")) == "March 2026"
+expect title(helpers.months("2026-01", "2026-12")) == "2026"
+expect title(helpers.months("2025-12", "2026-03")) == "December 2025 to March 2026"
+expect title(helpers.months("2025-01", "2026-12")) == "January 2025 to December 2026"

@@ -1,5 +1,6 @@
 import time
 import ./favor { DatedFavor, Day, Favor }
+import ./period { Period }
 
 // Reads a shorthand in which "ab bc" says that neighbor 0 helped 1, and 1 helped 2.
 pub fn favors(shorthand: Str) -> List<Favor> {
@@ -15,6 +16,12 @@ pub fn day(written: Str) -> Day { time.Date.parse(written) else panic("{written}
 pub fn dated(written: Str, shorthand: Str) -> List<DatedFavor> {
   favors(shorthand).map(each => each.on(day(written)))
 }
+
+pub fn months(first: Str, last: Str) -> Period {
+  :months(day("{first}-01").year_month(), day("{last}-01").year_month())
+}
+
+pub fn month(written: Str) -> Period { months(written, written) }
 
 pub fn in_order(kept: [DatedFavor]) -> List<DatedFavor> {
   kept.sorted_by(each => (each.day.map(day => "{day}") else "", each.helper, each.helped))
