@@ -6,6 +6,7 @@ import ./rules/badges { Badge }
 import ./rules/favor { Day, Favor, Neighbor }
 import ./rules/favor_list
 import ./rules/lifting { lift_all }
+import ./rules/period { Period }
 import ./rules/street { Refusal, Street, Times }
 
 var history = History<Street>.new(max_steps: 200)
@@ -16,7 +17,7 @@ live saved =
 
 pub live street = @saved.value
 pub live is_unreadable = @saved.is_unreadable
-pub live plan = lift_all(@street.beads())
+pub live plan = lift_all(Period.all_time.beads(@street.favors))
 pub live nameplates = Badge.nameplate.texts(@street.names)
 pub live charms = Badge.charm.texts(@street.names)
 pub live can_undo = @history.can_undo()
@@ -44,9 +45,9 @@ pub fn record_list(list: Str) -> Int {
 }
 
 pub fn replace_with(other: Street) { change(it => it = other) }
-pub fn add_one(done: Favor) { change(it => it.add(done.on(none), 1)) }
-pub fn take_back(done: Favor) { change(it => it.take_back(done)) }
-pub fn cut_string(done: Favor) { change(it => it.cut_string(done)) }
+pub fn add_one(done: Favor) { change(it => it.repeat(done, :all_time)) }
+pub fn take_back(done: Favor) { change(it => it.take_back(done, :all_time)) }
+pub fn cut_string(done: Favor) { change(it => it.cut_string(done, :all_time)) }
 pub fn move_out(neighbor: Neighbor) { change(it => it.move_out(neighbor)) }
 
 // A save that this tab hasn't heard of may have given the number to someone else.

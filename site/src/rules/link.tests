@@ -1,5 +1,6 @@
 import ./helpers { When, in_order, undated }
 import ./lifting
+import ./period { Period }
 
 type Few = Int where 0 <= it < 6
 
@@ -18,7 +19,8 @@ test "a link gives back the same houses, days and necklaces" (
   opened = read_street(write(shared)) else panic("the link was refused")
   expect opened.names.keys() == shared.names.keys() and opened.names == shared.names
   expect in_order(opened.favors) == in_order(shared.favors)
-  expect lifting.lift_all(opened.beads()).necklaces == lifting.lift_all(shared.beads()).necklaces
+  expect lifting.lift_all(Period.all_time.beads(opened.favors)).necklaces
+    == lifting.lift_all(Period.all_time.beads(shared.favors)).necklaces
 }
 
 fn forged(names: Str, strings: Str) -> Street? {

@@ -3,6 +3,7 @@ import json { Json }
 import time
 import unicode
 import ./favor { DatedFavor, Day, Favor, Neighbor, max_neighbors }
+import ./period { Period }
 
 // Every favor is drawn as a bead of its own, and more than this would be a blur.
 pub const max_favors = 999
@@ -18,8 +19,9 @@ pub table Refusal | message: Str {
   long_name       | "A name can have up to 20 characters."
   name_taken      | "Another neighbor has that name."
   moved_out       | "That neighbor no longer lives here."
+  gone            | "Those favors are no longer here as they were."
   same_neighbor   | "A favor takes two different neighbors."
-  far_day | "A date has to be from 2000 to 2099."
+  far_day         | "A date has to be from 2000 to 2099."
   no_house        | "The street has room for 24 neighbors."
   no_beads        | "The street has room for 999 favors."
 }
@@ -92,8 +94,6 @@ fn Street.build_house(edit self, neighbor: Neighbor, typed: Str) fails Refusal {
 spec fn times_listed(rows: [(DatedFavor, Times)], favor: DatedFavor) -> Int {
   rows.sum(((listed, times)) => if listed == favor { times } else { 0 })
 }
-
-pub fn Street.beads(self) -> List<Favor> { @favors.map(favor => favor.bead()) }
 
 pub fn Street.name(self, neighbor: Neighbor) -> Text {
   @names.get(neighbor) else panic("nobody on the street has this number")
@@ -221,26 +221,69 @@ pub fn Street.add(edit self, favor: DatedFavor, times: Times) fails Refusal {
   @favors.grow_by(times, favor)
 }
 
-// Takes one bead off a string.
-pub fn Street.take_back(edit self, favor: Favor) {
-  claim @beads().count_of(favor) == max((old self).beads().count_of(favor) - 1, 0)
-  claim every other: DatedFavor {
-    other.bead() == favor or @favors.count_of(other) == (old @favors).count_of(other)
+fn Street.latest(self, string: Favor, during: Period) -> DatedFavor? {
+  claim if result is some(found) {
+    @is_latest(found, string, during)
+  } else {
+    @is_bare(string, during)
   }
 
-  claim identical(@names, old @names)
-
-  _ = @favors.remove(@favors.find_where(other => other.bead() == favor) else return)
+  @favors.filter(favor => is_on(favor, string, during)).max_by(favor => favor.recency())
 }
 
-pub fn Street.cut_string(edit self, favor: Favor) {
-  claim every other: DatedFavor {
-    @favors.count_of(other) == if other.bead() == favor { 0 } else { (old @favors).count_of(other) }
+fn is_on(favor: DatedFavor, string: Favor, during: Period) -> Bool {
+  favor.bead() == string and during.covers(favor.day)
+}
+
+spec fn Street.is_latest(self, found: DatedFavor, string: Favor, during: Period) -> Bool {
+  @favors.has(found) and is_on(found, string, during) and every other in @favors {
+    not (is_on(other, string, during) and other.is_later_than(found))
+  }
+}
+
+spec fn Street.is_bare(self, string: Favor, during: Period) -> Bool {
+  every favor in @favors { not is_on(favor, string, during) }
+}
+
+// Takes the period's latest bead off a string.
+pub fn Street.take_back(edit self, string: Favor, during: Period) {
+  claim every favor: DatedFavor {
+    @favors.count_of(favor)
+      == (old @favors).count_of(favor) - Int((old self).is_latest(favor, string, during))
+  }
+
+  claim @favors.size == old @favors.size - Int(not (old self).is_bare(string, during))
+  claim identical(@names, old @names)
+
+  taken = @latest(string, during) else return
+  _ = @favors.remove(@favors.find(taken) else panic("the latest favor isn't on the street"))
+}
+
+// Hangs another bead like the period's latest on a string.
+pub fn Street.repeat(edit self, string: Favor, during: Period) fails Refusal {
+  claim succeeds == (not (old self).is_bare(string, during) and old @favors.size < max_favors)
+  claim if fails {
+    identical(self, old self)
+  } else {
+    @favors.last() is some(added)
+      and (old self).is_latest(added, string, during)
+      and @favors == old @favors + [added]
   }
 
   claim identical(@names, old @names)
 
-  @favors.retain(other => other.bead() != favor)
+  @add(@latest(string, during) else fail Refusal.gone, 1)
+}
+
+pub fn Street.cut_string(edit self, string: Favor, during: Period) {
+  claim every favor: DatedFavor {
+    @favors.count_of(favor)
+      == if is_on(favor, string, during) { 0 } else { (old @favors).count_of(favor) }
+  }
+
+  claim identical(@names, old @names)
+
+  @favors.retain(favor => not is_on(favor, string, during))
 }
 
 pub fn Street.set_name(edit self, neighbor: Neighbor, typed: Str) fails Refusal {

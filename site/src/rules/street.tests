@@ -1,4 +1,4 @@
-import ./helpers { When, dated, favors, in_order, undated }
+import ./helpers { When, dated, favors, in_order, month, months, undated }
 import ./link
 
 fn three_neighbors() -> Street {
@@ -106,10 +106,25 @@ test "a street holds 24 neighbors and 999 favors" {
 
 test "a bead can be taken back, or its whole string cut" {
   var fewer = three_neighbors(), cut = three_neighbors()
-  fewer.take_back(favors("ab")[0])
-  cut.cut_string(favors("ab")[0])
+  fewer.take_back(favors("ab")[0], :all_time)
+  cut.cut_string(favors("ab")[0], :all_time)
   expect fewer.favors == undated("ab bc ca")
   expect cut.favors == undated("bc ca")
+}
+
+test "a correction goes by the string's latest favor in the period, whatever was entered last" {
+  var street = Street()
+  for when in [When.first_of_march, :first_of_april, :last_of_march, :no_date] {
+    _ = street.record("Ada", "Ben", 1, day: when.day())
+  }
+
+  string = favors("ab")[0]
+  street.repeat(string, month("2026-03"))
+  expect street.favors.map(written) == ["2026-03-01", "2026-04-01", "2026-03-31", "", "2026-03-31"]
+  street.take_back(string, :all_time)
+  expect street.favors.map(written) == ["2026-03-01", "2026-03-31", "", "2026-03-31"]
+  street.cut_string(string, month("2026-03"))
+  expect street.favors == undated("ab")
 }
 
 test "a neighbor can be renamed, but not to another's name" {
@@ -178,10 +193,31 @@ table Person | tidy: Str | sloppy: Str {
   oz         | "Öz"      | "\u{feff}Öz"
 }
 
+// The model compares days as they're written, and an undated favor has "".
+table Span   | from: Str    | to: Str {
+  all_time   | ""           | "9999"
+  no_date    | ""           | ""
+  march      | "2026-03-01" | "2026-03-31"
+  winter     | "2025-12-01" | "2026-03-31"
+  from_april | "2026-04-01" | "2099-12-31"
+}
+
+fn Span.period(self) -> Period {
+  match self {
+    :all_time => :all_time
+    :no_date => :no_date
+    else => months(@from[..7], @to[..7])
+  }
+}
+
+fn written(bead: DatedFavor) -> Text { bead.day.map(day => "{day}") else "" }
+fn Span.has(self, bead: DatedFavor) -> Bool { @from <= written(bead) <= @to }
+
 type Step =
   | enter(Person, Person, Times, When)
-  | take_back(Person, Person)
-  | cut(Person, Person)
+  | take_back(Person, Person, Span)
+  | repeat(Person, Person, Span)
+  | cut(Person, Person, Span)
   | rename(Person, Person)
   | remove(Person)
 
@@ -194,6 +230,10 @@ fn Model.turn(self, person: Person) -> Neighbor? {
 
 fn Model.between(self, helper: Person, helped: Person) -> Favor? {
   Favor { helper: try @turn(helper), helped: try @turn(helped) }
+}
+
+fn Model.latest(self, done: Favor, span: Span) -> DatedFavor? {
+  @beads.filter(bead => bead.bead() == done and span.has(bead)).sorted_by(written).last()
 }
 
 fn Model.welcome(edit self, person: Person) -> Neighbor {
@@ -215,15 +255,27 @@ fn take_step(step: Step, edit street: Street, edit model: Model) {
       done = DatedFavor { day: when.day(), helper: model.welcome(from), helped: model.welcome(to) }
       model.beads.grow_by(times, done)
     }
-    :take_back(from, to) => {
+    :take_back(from, to, span) => {
       done = model.between(from, to) else return
-      street.take_back(done)
-      _ = model.beads.remove(model.beads.find_where(bead => bead.bead() == done) else return)
+      street.take_back(done, span.period())
+      _ = model.beads.remove(model.beads.find(model.latest(done, span) else return) else return)
     }
-    :cut(from, to) => {
+    :repeat(from, to, span) => {
       done = model.between(from, to) else return
-      street.cut_string(done)
-      model.beads.retain(bead => bead.bead() != done)
+      match model.latest(done, span) {
+        none => expect street.repeat(done, span.period()) fails Refusal.gone
+        some(_) if model.beads.size == 999 =>
+          expect street.repeat(done, span.period()) fails Refusal.no_beads
+        some(bead) => {
+          street.repeat(done, span.period())
+          model.beads.push(bead)
+        }
+      }
+    }
+    :cut(from, to, span) => {
+      done = model.between(from, to) else return
+      street.cut_string(done, span.period())
+      model.beads.retain(bead => bead.bead() != done or not span.has(bead))
     }
     :rename(from, to) => {
       turn = model.turn(from) else return
