@@ -1,4 +1,4 @@
-import test_tabs { BoundingBox, BrowserTab, css, open_blank_tab, wait }
+import test_tabs { BoundingBox, BrowserTab, css, open_blank_tab, role, wait }
 import ./layout/point { Point }
 
 // Opens the page with few frames, which makes waiting for the necklaces cheap.
@@ -46,6 +46,30 @@ pub fn open_list(list: Str) -> BrowserTab {
   tab.paste("List of favors", list)
   tab.click("Hang them up")
   tab
+}
+
+pub const the_list = """
+  Ada, Ben, 2, 2026-03-01
+  Ben, Cleo, 2026-03-14
+  Cleo, Ada, 1, 2026-03-31
+  Ben, Ada, 3, 2026-04-01
+  Ada, Ben, 2026-04-20
+  Dev, Ada, 2025-12-31
+  Cleo, Dev, 3
+  """
+
+pub fn period(tab: BrowserTab) -> Text { tab.texts(css("#period"))[0] }
+
+pub fn choose(tab: BrowserTab, title: Str) {
+  tab.click("Period")
+  tab.click(role(:option, title))
+}
+
+pub fn choose_months(tab: BrowserTab, first: Str, last: Str) {
+  tab.click("Several months")
+  tab.type("First month", first)
+  tab.type("Last month", last)
+  tab.click("Show them")
 }
 
 pub fn start_renaming(tab: BrowserTab, name: Str) {

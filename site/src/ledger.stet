@@ -1,4 +1,5 @@
-// The street, which is saved in the browser. Every change goes through here, and can be undone.
+// The street, which is saved in the browser, and the period of it that this tab shows. Every change
+// goes through here, and can be undone.
 import storage
 import extra/undo { History }
 import ./examples { Example }
@@ -15,9 +16,14 @@ var history = History<Street>.new(max_steps: 200)
 live saved =
   storage.slot("street", Example.lantern_lane.street(), on.outside_change: @history.clear())
 
+// A save doesn't say whether it changed the street or replaced it, so this tells the other tabs.
+live replacements = storage.slot("replacements", u32(0), on.outside_change: show(:all_time))
+
+pub var period = Period.all_time
+
 pub live street = @saved.value
 pub live is_unreadable = @saved.is_unreadable
-pub live plan = lift_all(Period.all_time.beads(@street.favors))
+pub live plan = lift_all(@period.beads(@street.favors))
 pub live nameplates = Badge.nameplate.texts(@street.names)
 pub live charms = Badge.charm.texts(@street.names)
 pub live can_undo = @history.can_undo()
@@ -28,8 +34,11 @@ task catch_up {
   loop {
     await Window.wait_for(["visibilitychange", "pageshow"])
     @saved.read_again()
+    @replacements.read_again()
   }
 }
+
+pub fn show(wanted: Period) { @period = wanted }
 
 pub fn record(helper: Str, helped: Str, times: Times, day: Day?) -> Favor {
   change(it => it.record(helper, helped, times, day: day))
@@ -44,11 +53,24 @@ pub fn record_list(list: Str) -> Int {
   })
 }
 
-pub fn replace_with(other: Street) { change(it => it = other) }
-pub fn add_one(done: Favor) { change(it => it.repeat(done, :all_time)) }
-pub fn take_back(done: Favor) { change(it => it.take_back(done, :all_time)) }
-pub fn cut_string(done: Favor) { change(it => it.cut_string(done, :all_time)) }
-pub fn move_out(neighbor: Neighbor) { change(it => it.move_out(neighbor)) }
+pub fn replace_with(other: Street) {
+  change(it => it = other)
+  @replacements.change(count => count = count +% 1)
+  show(:all_time)
+}
+
+pub fn add_one(done: Favor, during: Period) { change(it => it.repeat(done, during)) }
+pub fn take_back(done: Favor, during: Period) { change(it => it.take_back(done, during)) }
+pub fn cut_string(done: Favor, during: Period) { change(it => it.cut_string(done, during)) }
+
+// Returns how many favors went with them, from every period.
+pub fn move_out(neighbor: Neighbor) -> Int {
+  change(it => {
+    before = it.favors.size
+    it.move_out(neighbor)
+    before - it.favors.size
+  })
+}
 
 // A save that this tab hasn't heard of may have given the number to someone else.
 pub fn rename(neighbor: Neighbor, known_as: Str, name: Str) {

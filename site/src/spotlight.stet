@@ -14,9 +14,9 @@ pub live subject: Subject = match @picked {
   else => @picked
 }
 
-// After a change, the same number may stand for another necklace or neighbor.
+// After a change, or in another period, the same number may stand for another necklace or neighbor.
 task forget_on_change {
-  restart on ledger.street
+  restart on ledger.street, ledger.period
 
   clear()
 }

@@ -22,6 +22,13 @@ pub fn title(named: Period) -> Text {
   }
 }
 
+// Where a period's favors are found, as in "in March 2026".
+pub fn place(named: Period) -> Text {
+  heading = title(named)
+  if named is not :months(_, _) { return "under “{heading}”" }
+  if heading.contains(" to ") { "from {heading}" } else { "in {heading}" }
+}
+
 pub fn story(told: Necklace, on: Street) -> Text {
   helped = told.round.map(favor => isolated(on.name(favor.helped))).join(", who helped ")
   "{isolated(on.name(told.round[0].helper))} helped {helped}."

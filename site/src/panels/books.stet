@@ -1,5 +1,7 @@
 // The two tables under the picture.
 import widgets/tabs
+import ../ledger
+import ../words
 import ./favors_table { FavorsTable }
 import ./neighbors_table { NeighborsTable }
 
@@ -12,6 +14,7 @@ pub view Books() {
   var open = Book.favors
 
   <section class="panel card">
+    <h2>{words.title(ledger.period)}</h2>
     <tabs.Tabs
       id="books"
       aria-label="Tables"

@@ -56,7 +56,7 @@ view Corrections(row: Row) {
     class="ghost icon small"
     aria-label="One fewer {@between}"
     data-tip="One fewer"
-    on.click={ledger.take_back(row.favor)}
+    on.click={ledger.take_back(row.favor, ledger.period)}
     disabled={row.tally.times == 1}
   >
     <Icon name={icons.minus}/>
@@ -80,10 +80,10 @@ view Corrections(row: Row) {
 }
 
 fn add_one(row: Row) {
-  ledger.add_one(row.favor) catch refusal { toasts.show(refusal.message) }
+  ledger.add_one(row.favor, ledger.period) catch refusal { toasts.show(refusal.message) }
 }
 
 fn remove_all(row: Row) {
   toasts.show("Removed {words.favors(row.tally.times)} {row.between()}.")
-  ledger.cut_string(row.favor)
+  ledger.cut_string(row.favor, ledger.period)
 }

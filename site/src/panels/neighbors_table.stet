@@ -80,7 +80,6 @@ view Changes(row: Row, on.rename) {
 }
 
 fn move_out(row: Row) {
-  favors = words.favors(row.standing.gave + row.standing.received)
+  favors = words.favors(ledger.move_out(row.neighbor))
   toasts.show("Removed {isolated(row.name)}, and {favors}.")
-  ledger.move_out(row.neighbor)
 }

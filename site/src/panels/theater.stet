@@ -7,9 +7,11 @@ import ../picture/picture { Picture }
 import ../rules/figures
 import ../spotlight
 import ../words
+import ./period_picker { PeriodPicker }
 
 pub view Theater() {
   <section class="theater" aria-label="The street">
+    <PeriodPicker/>
     <Controls/>
     <Zoomable label="Picture of the street"><Picture/></Zoomable>
     <p class="caption" role="status">{caption()}</p>
@@ -82,6 +84,7 @@ fn caption() -> Text {
     :necklace(index) => words.story(ledger.plan.necklaces[index], ledger.street)
     :everyone if motion.is_rising =>
       words.story(ledger.plan.necklaces[motion.lifted], ledger.street)
+    :everyone if ledger.period != :all_time and ledger.plan.strings[0].is_empty() => "No favors hang {words.place(ledger.period)}."
     :everyone => words.summary(ledger.plan, motion.lifted)
   }
 }
