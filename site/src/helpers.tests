@@ -42,10 +42,14 @@ pub fn hang(tab: BrowserTab, giver: Str, receiver: Str, times: Str = "1") {
 pub fn open_list(list: Str) -> BrowserTab {
   tab = open_street()
   tab.click("New street")
+  paste_list(tab, list)
+  tab
+}
+
+pub fn paste_list(tab: BrowserTab, list: Str) {
   tab.click("Or paste a whole list")
   tab.paste("List of favors", list)
   tab.click("Hang them up")
-  tab
 }
 
 pub const the_list = """
@@ -57,6 +61,8 @@ pub const the_list = """
   Dev, Ada, 2025-12-31
   Cleo, Dev, 3
   """
+
+pub const two_full_months = "Ada, Ben, 999, 2026-01-10\nBen, Ada, 600, 2026-02-10\nAda, Ben, 5"
 
 pub fn period(tab: BrowserTab) -> Text { tab.texts(css("#period"))[0] }
 

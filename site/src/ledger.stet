@@ -2,6 +2,7 @@
 // goes through here, and can be undone.
 import storage
 import extra/undo { History }
+import widgets/toasts
 import ./examples { Example }
 import ./rules/badges { Badge }
 import ./rules/favor { Day, Favor, Neighbor }
@@ -9,6 +10,7 @@ import ./rules/favor_list
 import ./rules/lifting { lift_all }
 import ./rules/period { Period }
 import ./rules/street { Refusal, Street, Times }
+import ./words
 
 var history = History<Street>.new(max_steps: 200)
 
@@ -17,12 +19,13 @@ live saved =
   storage.slot("street", Example.lantern_lane.street(), on.outside_change: @history.clear())
 
 // A save doesn't say whether it changed the street or replaced it, so this tells the other tabs.
-live replacements = storage.slot("replacements", u32(0), on.outside_change: show(:all_time))
-
-pub var period = Period.all_time
+live replacements = storage.slot("replacements", u32(0), on.outside_change: start_over())
 
 pub live street = @saved.value
+var chosen = @street.opening_period()
+
 pub live is_unreadable = @saved.is_unreadable
+pub live period = @street.settle(@chosen)
 pub live plan = lift_all(@period.beads(@street.favors))
 pub live nameplates = Badge.nameplate.texts(@street.names)
 pub live charms = Badge.charm.texts(@street.names)
@@ -38,7 +41,23 @@ task catch_up {
   }
 }
 
-pub fn show(wanted: Period) { @period = wanted }
+// A period that was outgrown doesn't come back by itself, as after an Undo.
+task move_on {
+  restart on @period
+
+  if @period == @chosen { return }
+  toasts.show("{words.too_large(@chosen, @street)} This is {words.title(@period)}.")
+  @chosen = @period
+}
+
+// Returns false if the period is too large to show.
+pub fn show(wanted: Period) -> Bool {
+  if not wanted.fits(@street.favors) { return false }
+  @chosen = wanted
+  true
+}
+
+fn start_over() { @chosen = @street.opening_period() }
 
 pub fn record(helper: Str, helped: Str, times: Times, day: Day?) -> Favor {
   change(it => it.record(helper, helped, times, day: day))
@@ -56,7 +75,7 @@ pub fn record_list(list: Str) -> Int {
 pub fn replace_with(other: Street) {
   change(it => it = other)
   @replacements.change(count => count = count +% 1)
-  show(:all_time)
+  start_over()
 }
 
 pub fn add_one(done: Favor, during: Period) { change(it => it.repeat(done, during)) }

@@ -5,7 +5,7 @@ import ./rules/favor { Favor }
 import ./rules/figures { Standing }
 import ./rules/lifting { Lifting }
 import ./rules/necklace { Necklace }
-import ./rules/period { Period }
+import ./rules/period { Period, max_beads }
 import ./rules/street { Street }
 
 pub fn favors(count: Int) -> Text { count.with_noun("favor", "favors") }
@@ -27,6 +27,10 @@ pub fn place(named: Period) -> Text {
   heading = title(named)
   if named is not :months(_, _) { return "under “{heading}”" }
   if heading.contains(" to ") { "from {heading}" } else { "in {heading}" }
+}
+
+pub fn too_large(named: Period, on: Street) -> Text {
+  "{title(named)} has {favors(named.count(on.favors))}, and the picture has room for {max_beads}."
 }
 
 pub fn story(told: Necklace, on: Street) -> Text {

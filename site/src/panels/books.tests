@@ -69,13 +69,15 @@ test "a row's buttons change its string and no other" {
   expect beads_in(tab, ".strings").starts_with("ab6 bc2 ca3") and bead_count(tab) == 59
 }
 
-test "one more is refused once the street is full" {
+test "one more is refused once the street has no room for undated favors" {
+  full = "The street has room for 999 favors with no date."
   tab = open_street()
+  tab.type("When?", "")
   helpers.hang(tab, "Ada", "Jun", times: "936")
   tab.click("One more from Ada to Ben")
-  expect bead_count(tab) == 999 and not tab.is_visible("The street has room for 999 favors.")
+  expect bead_count(tab) == 999 and not tab.is_visible(full)
   tab.click("One more from Ada to Ben")
-  expect bead_count(tab) == 999 and tab.is_visible("The street has room for 999 favors.")
+  expect bead_count(tab) == 999 and tab.is_visible(full)
 }
 
 test "a neighbor who's removed takes their favors, and Undo brings it all back" {

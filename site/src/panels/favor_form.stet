@@ -6,7 +6,8 @@ import widgets/combobox { Combobox }
 import widgets/toasts
 import ../ledger
 import ../rules/direction { isolated }
-import ../rules/street { Times, day_of, likeness, max_favors }
+import ../rules/period { max_beads }
+import ../rules/street { Times, day_of, likeness }
 import ../words
 
 pub view FavorForm() {
@@ -43,7 +44,7 @@ pub view FavorForm() {
 fn hang(giver: Str, receiver: Str, count: Str, when: time.Date?) -> Text? {
   if giver.is_blank() { return "Say who helped." }
   if receiver.is_blank() { return "Say whom they helped." }
-  times = Times.of(count.trim().to_int() else 0) else return "Give a number from 1 to {max_favors}."
+  times = Times.of(count.trim().to_int() else 0) else return "Give a number from 1 to {max_beads}."
   day = day_of(when) catch refusal { return refusal.message }
   favor = ledger.record(giver, receiver, times, day) catch refusal { return refusal.message }
 

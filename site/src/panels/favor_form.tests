@@ -24,9 +24,10 @@ test "a mistake is explained, changes nothing and keeps what was typed" {
     ("Jun", "JUN", "1", "A favor takes two different neighbors."),
     ("Jun", "Ada", "0", "Give a number from 1 to 999."),
     ("Jun", "Ada", "1.5", "Give a number from 1 to 999."),
-    ("Jun", "Ada", "938", "The street has room for 999 favors."),
+    ("Jun", "Ada", "938", "The street has room for 999 favors with no date."),
   )
   tab = open_street()
+  tab.type("When?", "")
   helpers.hang(tab, giver, receiver, times: times)
   expect tab.texts(css("form [role=alert]")) == [message]
   expect tab.value("Who helped?") == giver

@@ -3,6 +3,7 @@ import icons { Icon }
 import time { YearMonth }
 import widgets/dialog { Dialog }
 import widgets/menus
+import widgets/toasts
 import ../ledger
 import ../rules/period { Period, offered }
 import ../words
@@ -24,7 +25,10 @@ pub view PeriodPicker() {
 
 view Picks() {
   for pick in offered(ledger.street.favors) key words.title(pick) {
-    <menus.Option selected={pick == ledger.period} on.click={ledger.show(pick)}>
+    <menus.Option
+      selected={pick == ledger.period}
+      on.click={if show(pick) is some(reason) { toasts.show(reason) }}
+    >
       {words.title(pick)}
     </menus.Option>
   }
@@ -60,6 +64,9 @@ view MonthsDialog(on.close) {
 fn show_months(first: YearMonth?, last: YearMonth?) -> Text? {
   (some(from), some(to)) = (first, last) else return "Give a first month and a last."
   if to < from { return "The last month can’t come before the first." }
-  ledger.show(:months(from, to))
-  none
+  show(:months(from, to))
+}
+
+fn show(wanted: Period) -> Text? {
+  if ledger.show(wanted) { none } else { words.too_large(wanted, ledger.street) }
 }

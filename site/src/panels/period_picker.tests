@@ -1,7 +1,7 @@
 import test_tabs { BrowserTab, css, wait }
 import ../helpers {
   bead_count, beads_in, caption, choose, choose_months, hang, lift_everything, names, necklace,
-  open_list, open_street, period, the_list,
+  open_list, open_street, period, the_list, two_full_months,
 }
 
 with test_tabs
@@ -146,4 +146,56 @@ test "every frame has just the period's beads, though it changes while necklaces
     },
   )
   expect beads_in(tab, necklace(1)) == "ab3 ba3"
+}
+
+test "a street that's too large for All time opens on its latest month, and says what won't fit" {
+  set_time_limit(2m)
+  tab = open_list(two_full_months)
+  expect period(tab) == "February 2026" and bead_count(tab) == 600
+  tab.reload()
+  for (title, count) in [("All time", "1,604"), ("2026", "1,599")] {
+    choose(tab, title)
+    expect tab.is_visible("{title} has {count} favors, and the picture has room for 999.")
+  }
+
+  choose_months(tab, "2026-01", "2026-02")
+  expect tab.texts(css("form [role=alert]"))
+    == ["January 2026 to February 2026 has 1,599 favors, and the picture has room for 999."]
+  tab.click("Cancel")
+  expect period(tab) == "February 2026" and bead_count(tab) == 600
+
+  tab.type("When?", "2026-01-31")
+  hang(tab, "Ben", "Ada")
+  expect tab.texts(css("form [role=alert]")) == ["A month has room for 999 favors."]
+  tab.type("When?", "2026-03-01")
+  hang(tab, "Ben", "Ada")
+  expect period(tab) == "February 2026"
+  tab.click("Undo")
+  tab.click("New street")
+  expect tab.has_text(css("dialog"), "so 1,604 favors would go")
+}
+
+test "a period that outgrows 999, in either tab, gives way to the latest month for good" {
+  set_time_limit(2m)
+  tab = open_list("Ada, Ben, 997, 2025-12-10\nBen, Ada, 2, 2026-02-10")
+  changer = if each(false, true) { tab } else { open_street() }
+  expect period(tab) == "All time"
+  always(() => bead_count(tab) <= 999, () => changer.click("One more from Ada to Ben"))
+  expect period(tab) == "February 2026" and bead_count(tab) == 2
+  expect tab.is_visible(
+    "All time has 1,000 favors, and the picture has room for 999. This is February 2026."
+  )
+  changer.click("Undo")
+  expect period(tab) == "February 2026"
+}
+
+test "a street takes 5,000 favors, and refuses one more" {
+  set_time_limit(2m)
+  tab = open_list(
+    List.filled_by(5, i => "Ada, Ben, 999, 2026-0{i + 1}-10\n").join("") + "Ada, Ben, 5"
+  )
+  expect period(tab) == "May 2026" and bead_count(tab) == 999
+  hang(tab, "Ben", "Ada")
+  expect tab.texts(css("form [role=alert]")) == ["The street has room for 5,000 favors."]
+  expect count_in(tab, "No date") == 5
 }

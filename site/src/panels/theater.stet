@@ -84,7 +84,8 @@ fn caption() -> Text {
     :necklace(index) => words.story(ledger.plan.necklaces[index], ledger.street)
     :everyone if motion.is_rising =>
       words.story(ledger.plan.necklaces[motion.lifted], ledger.street)
-    :everyone if ledger.period != :all_time and ledger.plan.strings[0].is_empty() => "No favors hang {words.place(ledger.period)}."
+    :everyone if ledger.period != :all_time and ledger.plan.strings[0].is_empty() =>
+      "No favors hang {words.place(ledger.period)}."
     :everyone => words.summary(ledger.plan, motion.lifted)
   }
 }

@@ -4,6 +4,7 @@ import time
 import unicode
 import ./direction { isolated }
 import ./favor { Day }
+import ./period { max_beads }
 import ./street { Street, Times }
 
 pub data BadLine { number: Int, reason: Text }
@@ -68,7 +69,7 @@ type Problem { reason: Text }
 fn record_line(edit grown: Street, line: Line) fails Problem {
   claim succeeds == match line {
     :blank => true
-    :entry(entry) => (old grown).accepts(entry.helper, entry.helped, entry.times)
+    :entry(entry) => (old grown).accepts(entry.helper, entry.helped, entry.times, entry.day)
     :unreadable(_) => false
   }
 
@@ -106,7 +107,7 @@ fn read_line(line: Str) -> Line fails Problem {
 fn read_count(cell: Str) -> Times fails Problem {
   if cell.is_empty() { return 1 }
   Times.of(cell.to_int() else 0)
-    else fail Problem { reason: "“{isolated(cell)}” isn't a number from 1 to {street.max_favors}." }
+    else fail Problem { reason: "“{isolated(cell)}” isn't a number from 1 to {max_beads}." }
 }
 
 fn read_day(cell: Str) -> Day? fails Problem {

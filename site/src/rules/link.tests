@@ -61,3 +61,11 @@ test "a street with no dates has the link that it had before there were any" {
   opened = read_street(older) else panic("the link was refused")
   expect opened.favors == undated("ab ab ab bc ca") and write(opened) == older
 }
+
+test "a link is refused whole if it overfills a month, or the street" {
+  expect forged_days(`"2026-03-01":[[0,1,999]],"2026-04-01":[[1,0,1]]`) is not none
+  expect forged_days(`"2026-03-01":[[0,1,999]],"2026-03-31":[[1,0,1]]`) is none
+  five_months = List.filled_by(5, i => "\"2026-0{i + 1}-10\":[[0,1,999]]").join(",")
+  expect forged_days(five_months + `,"2026-06-10":[[0,1,5]]`) is not none
+  expect forged_days(five_months + `,"2026-06-10":[[0,1,6]]`) is none
+}

@@ -2,6 +2,9 @@
 import time { YearMonth }
 import ./favor { DatedFavor, Day, Favor }
 
+// Every favor on show is drawn as a bead of its own, and more than this would be a blur.
+pub const max_beads = 999
+
 pub type Period = all_time | no_date | months(first: YearMonth, last: YearMonth)
 
 // The month that a favor belongs to, or else "No date".
@@ -42,6 +45,15 @@ pub proof fn belongs_to_just_one(day: Day?, month: YearMonth) {
 }
 
 pub fn Period.count(self, favors: [DatedFavor]) -> Int { favors.count(favor => @covers(favor.day)) }
+
+pub fn Period.fits(self, favors: [DatedFavor]) -> Bool { @count(favors) <= max_beads }
+
+// Whether each month can be shown, and "No date" too.
+pub fn every_month_fits(favors: [DatedFavor]) -> Bool {
+  claim result == every day: Day? { Period.around(day).fits(favors) }
+
+  Set.of(favors.map(favor => Period.around(favor.day))).keys().all(month => month.fits(favors))
+}
 
 pub fn Period.select(self, favors: [DatedFavor]) -> List<DatedFavor> {
   claim every favor: DatedFavor {

@@ -3,16 +3,15 @@ import json { Json }
 import time
 import unicode
 import ./favor { DatedFavor, Day, Favor, Neighbor, max_neighbors }
-import ./period { Period }
+import ./period { Period, every_month_fits, max_beads }
 
-// Every favor is drawn as a bead of its own, and more than this would be a blur.
-pub const max_favors = 999
+pub const max_favors = 5000
 pub const max_name_length = 20
 
 // A character can have any number of accents, but the longest emoji takes only 35 bytes.
 const max_name_bytes = 40 * max_name_length
 
-pub type Times = Int where 1 <= it <= max_favors
+pub type Times = Int where 1 <= it <= max_beads
 
 pub table Refusal | message: Str {
   no_name         | "A neighbor needs a name."
@@ -23,7 +22,9 @@ pub table Refusal | message: Str {
   same_neighbor   | "A favor takes two different neighbors."
   far_day         | "A date has to be from 2000 to 2099."
   no_house        | "The street has room for 24 neighbors."
-  no_beads        | "The street has room for 999 favors."
+  no_beads        | "The street has room for 5,000 favors."
+  full_month      | "A month has room for 999 favors."
+  full_undated    | "The street has room for 999 favors with no date."
 }
 
 // `names` is in the order of the houses.
@@ -32,6 +33,7 @@ pub type Street {
   pub readonly favors: List<DatedFavor> = [],
 }
   claim @favors.size <= max_favors
+  claim every_month_fits(@favors)
   // Every bead has two different balconies to hang between.
   claim every favor in @favors {
     favor.helper != favor.helped and @names.has(favor.helper) and @names.has(favor.helped)
@@ -95,6 +97,44 @@ spec fn times_listed(rows: [(DatedFavor, Times)], favor: DatedFavor) -> Int {
   rows.sum(((listed, times)) => if listed == favor { times } else { 0 })
 }
 
+// Where the page opens.
+pub fn Street.opening_period(self) -> Period {
+  claim result.fits(@favors)
+  claim if @favors.size <= max_beads { result == :all_time } else { @is_latest_month(result) }
+
+  if Period.all_time.fits(@favors) { return :all_time }
+  Period.around(@favors.max_by(favor => favor.recency())?.day)
+}
+
+spec fn Street.is_latest_month(self, month: Period) -> Bool {
+  any last in @favors {
+    last.day is not none
+      and month == Period.around(last.day)
+      and every other in @favors { not other.is_later_than(last) }
+  }
+}
+
+// The period to show, once a change may have made the chosen one too large.
+pub fn Street.settle(self, chosen: Period) -> Period {
+  claim result.fits(@favors)
+  claim result == if chosen.fits(@favors) { chosen } else { @opening_period() }
+
+  if chosen.fits(@favors) { chosen } else { @opening_period() }
+}
+
+// Nothing that's on the street is ever out of reach.
+pub proof fn every_favor_can_be_shown(street: Street, day: Day?) {
+  claim street.settle(Period.around(day)).covers(day)
+}
+
+spec fn Street.has_room(self, times: Int, day: Day?) -> Bool {
+  @favors.size + times <= max_favors and Period.around(day).count(@favors) + times <= max_beads
+}
+
+fn no_room_on(day: Day?) -> Refusal {
+  if day is none { :full_undated } else { :full_month }
+}
+
 pub fn Street.name(self, neighbor: Neighbor) -> Text {
   @names.get(neighbor) else panic("nobody on the street has this number")
 }
@@ -127,18 +167,18 @@ pub spec fn Street.has_no_lookalikes(self) -> Bool {
 }
 
 // An entry needs two different names, and room for its beads and its newcomers.
-pub spec fn Street.accepts(self, helper: Str, helped: Str, times: Times) -> Bool {
+pub spec fn Street.accepts(self, helper: Str, helped: Str, times: Times, day: Day?) -> Bool {
   is_allowed(single_spaced(helper))
     and is_allowed(single_spaced(helped))
     and likeness(single_spaced(helper)) != likeness(single_spaced(helped))
-    and @favors.size + times <= max_favors
+    and @has_room(times, day)
     and @names.size + Int(@is_new(helper)) + Int(@is_new(helped)) <= max_neighbors
 }
 
 // Anyone who's new to the street gets the next house along.
 pub fn Street.record(edit self, helper: Str, helped: Str, times: Times, day: Day? = none) -> Favor
     fails Refusal {
-  claim succeeds == (old self).accepts(helper, helped, times)
+  claim succeeds == (old self).accepts(helper, helped, times, day)
   claim if fails {
     identical(self, old self)
   } else {
@@ -211,13 +251,14 @@ fn Street.move_in(edit self, typed: Str) -> Neighbor fails Refusal {
 pub fn Street.add(edit self, favor: DatedFavor, times: Times) fails Refusal {
   spec has_balconies = (old @names).has(favor.helper) and (old @names).has(favor.helped)
   claim succeeds
-    == (has_balconies and favor.helper != favor.helped and old @favors.size + times <= max_favors)
+    == (has_balconies and favor.helper != favor.helped and (old self).has_room(times, favor.day))
   claim @favors == old @favors + List.filled(if succeeds { times } else { 0 }, favor)
   claim identical(@names, old @names)
 
   if not (@names.has(favor.helper) and @names.has(favor.helped)) { fail Refusal.no_name }
   if favor.helper == favor.helped { fail Refusal.same_neighbor }
   if @favors.size + times > max_favors { fail Refusal.no_beads }
+  if Period.around(favor.day).count(@favors) + times > max_beads { fail no_room_on(favor.day) }
   @favors.grow_by(times, favor)
 }
 
@@ -261,7 +302,8 @@ pub fn Street.take_back(edit self, string: Favor, during: Period) {
 
 // Hangs another bead like the period's latest on a string.
 pub fn Street.repeat(edit self, string: Favor, during: Period) fails Refusal {
-  claim succeeds == (not (old self).is_bare(string, during) and old @favors.size < max_favors)
+  claim succeeds
+    == ((old self).latest(string, during) is some(last) and (old self).has_room(1, last.day))
   claim if fails {
     identical(self, old self)
   } else {

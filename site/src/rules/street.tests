@@ -1,4 +1,4 @@
-import ./helpers { When, dated, favors, in_order, month, months, undated }
+import ./helpers { When, dated, day, favors, in_order, month, months, undated }
 import ./link
 
 fn three_neighbors() -> Street {
@@ -96,12 +96,51 @@ test "a name may be twenty of the longest emoji, but not a heap of accents" {
   expect street.set_name(0, heap) fails Refusal.long_name
 }
 
-test "a street holds 24 neighbors and 999 favors" {
+test "a street holds 24 neighbors and 999 undated favors" {
   var street = Street()
   for i in 1..24 { _ = street.record("Ada", "No. {i}", 1) }
   expect street.record("Ada", "Zed", 1) fails Refusal.no_house
   _ = street.record("No. 1", "Ada", 999 - 23)
-  expect street.record("No. 2", "Ada", 1) fails Refusal.no_beads
+  expect street.record("No. 2", "Ada", 1) fails Refusal.full_undated
+}
+
+test "a month holds 999 favors, whichever its days, and a street 5,000" {
+  var street = Street()
+  _ = street.record("Ada", "Ben", 998, day: day("2026-03-01"))
+  _ = street.record("Ben", "Ada", 1, day: day("2026-03-31"))
+  expect street.record("Ada", "Zed", 1, day: day("2026-03-14")) fails Refusal.full_month
+  for date in ["2025-03-14", "2026-02-28", "2026-04-01", "2027-03-14"] {
+    _ = street.record("Ada", "Ben", 999, day: day(date))
+  }
+
+  _ = street.record("Ada", "Ben", 5)
+  expect street.record(
+    "Ada",
+    "Zed",
+    1,
+    day: each(none, some(day("2026-05-01"))),
+  ) fails Refusal.no_beads
+  expect street.favors.size == 5000 and street.names.size == 2
+  expect link.read_street(link.write(street))?.favors.size == 5000
+  expect json.decode<Street>(json.encode(street)) == street
+}
+
+test "a saved street is refused if a month, or No date, is too full to show" {
+  (count, ending) = (each(999, 1000), each("}", `,"day":"2026-03-14"}`))
+  kept = List.filled(count, `{"helper":0,"helped":1` + ending).join(",")
+  read = json.try_decode<Street>(`{"names":[[0,"A"],[1,"B"]],"favors":[` + kept + "]}")
+  expect (read is none) == (count == 1000)
+}
+
+test "the page opens on All time while that fits, and then on the latest month" {
+  var street = Street()
+  expect street.opening_period() == :all_time
+  _ = street.record("Ada", "Ben", 1, day: day("2099-01-01"))
+  _ = street.record("Ada", "Ben", 997, day: day("2025-12-31"))
+  _ = street.record("Ada", "Ben", 1)
+  expect street.opening_period() == :all_time
+  _ = street.record("Ada", "Ben", 1)
+  expect street.opening_period() == month("2099-01")
 }
 
 test "a bead can be taken back, or its whole string cut" {
@@ -182,7 +221,9 @@ test "a saved street is refused unless its names could have been typed in" {
 test "a refusal quotes the limit that's in force" {
   expect Refusal.long_name.message.contains(" {max_name_length} ")
   expect Refusal.no_house.message.contains(" {max_neighbors} ")
-  expect Refusal.no_beads.message.contains(" {max_favors} ")
+  expect Refusal.no_beads.message.contains(" {max_favors.with_commas()} ")
+  expect Refusal.full_month.message.contains(" {max_beads} ")
+  expect Refusal.full_undated.message.contains(" {max_beads} ")
 }
 
 // The rest is a plain model of a street. Its people are cases, so it has no names to match.
@@ -236,6 +277,16 @@ fn Model.latest(self, done: Favor, span: Span) -> DatedFavor? {
   @beads.filter(bead => bead.bead() == done and span.has(bead)).sorted_by(written).last()
 }
 
+fn Model.in_month_of(self, date: Str) -> Int {
+  @beads.count(bead => written(bead).first_bytes(7) == date.first_bytes(7))
+}
+
+fn Model.refusal(self, times: Int, date: Str) -> Refusal? {
+  if @beads.size + times > 5000 { return :no_beads }
+  if @in_month_of(date) + times <= 999 { return none }
+  if date == "" { :full_undated } else { :full_month }
+}
+
 fn Model.welcome(edit self, person: Person) -> Neighbor {
   if @turn(person) is some(known) { return known }
   var turn = 0
@@ -248,8 +299,8 @@ fn take_step(step: Step, edit street: Street, edit model: Model) {
   match step {
     :enter(from, to, times, when) => if from == to {
       expect street.record(from.sloppy, unicode.upper(to.tidy), times) fails Refusal.same_neighbor
-    } else if model.beads.size + times > 999 {
-      expect street.record(from.sloppy, to.sloppy, times, day: when.day()) fails Refusal.no_beads
+    } else if model.refusal(times, when.written) is some(refusal) {
+      expect street.record(from.sloppy, to.sloppy, times, day: when.day()) fails refusal
     } else {
       _ = street.record(from.sloppy, to.sloppy, times, day: when.day())
       done = DatedFavor { day: when.day(), helper: model.welcome(from), helped: model.welcome(to) }
@@ -264,8 +315,8 @@ fn take_step(step: Step, edit street: Street, edit model: Model) {
       done = model.between(from, to) else return
       match model.latest(done, span) {
         none => expect street.repeat(done, span.period()) fails Refusal.gone
-        some(_) if model.beads.size == 999 =>
-          expect street.repeat(done, span.period()) fails Refusal.no_beads
+        some(bead) if model.refusal(1, written(bead)) is some(refusal) =>
+          expect street.repeat(done, span.period()) fails refusal
         some(bead) => {
           street.repeat(done, span.period())
           model.beads.push(bead)
