@@ -5,7 +5,7 @@ import extra/undo { History }
 import widgets/toasts
 import ./examples { Example }
 import ./rules/badges { Badge }
-import ./rules/favor { Day, Favor, Neighbor }
+import ./rules/favor { DatedFavor, Day, Favor, Neighbor }
 import ./rules/favor_list
 import ./rules/lifting { lift_all }
 import ./rules/period { Period }
@@ -63,12 +63,12 @@ pub fn record(helper: Str, helped: Str, times: Times, day: Day?) -> Favor {
   change(it => it.record(helper, helped, times, day: day))
 }
 
-// Returns how many favors the list had. If it has a bad line, none of them are added.
-pub fn record_list(list: Str) -> Int {
+// Returns the list's favors. If it has a bad line, none of them are added.
+pub fn record_list(list: Str) -> List<DatedFavor> {
   change(it => {
     before = it.favors.size
     it = favor_list.add_to(copy it, list)
-    it.favors.size - before
+    it.favors[before..].list()
   })
 }
 

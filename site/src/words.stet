@@ -1,7 +1,7 @@
 // The sentences in which the page tells a street's story.
 import time { YearMonth }
 import ./rules/direction { isolated }
-import ./rules/favor { Favor }
+import ./rules/favor { DatedFavor, Favor }
 import ./rules/figures { Standing }
 import ./rules/lifting { Lifting }
 import ./rules/necklace { Necklace }
@@ -27,6 +27,20 @@ pub fn place(named: Period) -> Text {
   heading = title(named)
   if named is not :months(_, _) { return "under “{heading}”" }
   if heading.contains(" to ") { "from {heading}" } else { "in {heading}" }
+}
+
+// Where to find these favors. More than three months are given as one stretch.
+pub fn whereabouts(sought: [DatedFavor]) -> Text {
+  require not sought.is_empty()
+
+  months = Set.of(sought.filter_map(favor => favor.day?.year_month())).keys().sorted()
+  var places = months.reversed().map(each => Period.months(each, each))
+  if months.size > 3 { places = [:months(months[0], months[months.size - 1])] }
+  if Period.no_date.count(sought) > 0 { places.push(:no_date) }
+
+  first = places[0].count(sought).with_noun("favor is", "favors are")
+  rest = places[1..].map(each => ", {each.count(sought)} {place(each)}")
+  "{first} {place(places[0])}{rest.join("")}."
 }
 
 pub fn too_large(named: Period, on: Street) -> Text {

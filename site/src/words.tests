@@ -21,3 +21,12 @@ expect title(helpers.month("2026-03")) == "March 2026"
 expect title(helpers.months("2026-01", "2026-12")) == "2026"
 expect title(helpers.months("2025-12", "2026-03")) == "December 2025 to March 2026"
 expect title(helpers.months("2025-01", "2026-12")) == "January 2025 to December 2026"
+
+test "favors that are spread over many months are told as one stretch" {
+  dates = ["2026-04-02", "2025-11-30", "2026-01-01", "2026-04-30", "2026-02-01"]
+  spread = dates.flat_map(date => helpers.dated(date, "ab"))
+  expect whereabouts(spread[..4])
+    == "2 favors are in April 2026, 1 in January 2026, 1 in November 2025."
+  expect whereabouts(spread + helpers.undated("ab ba"))
+    == "5 favors are from November 2025 to April 2026, 2 under “No date”."
+}

@@ -3,12 +3,12 @@ import icons { Icon }
 import locale
 import time
 import widgets/combobox { Combobox }
-import widgets/toasts
 import ../ledger
 import ../rules/direction { isolated }
 import ../rules/period { max_beads }
 import ../rules/street { Times, day_of, likeness }
 import ../words
+import ./news
 
 pub view FavorForm() {
   var giver = ""
@@ -48,7 +48,8 @@ fn hang(giver: Str, receiver: Str, count: Str, when: time.Date?) -> Text? {
   day = day_of(when) catch refusal { return refusal.message }
   favor = ledger.record(giver, receiver, times, day) catch refusal { return refusal.message }
 
-  toasts.show("{words.deed(favor, ledger.street)} {words.times(times)}.", kind: :success)
+  deed = "{words.deed(favor, ledger.street)} {words.times(times)}."
+  news.announce(deed, List.filled(times, favor.on(day)))
   none
 }
 

@@ -1,8 +1,8 @@
 // Takes many favors at once, typed or pasted from a spreadsheet.
 import widgets/dialog { Dialog }
-import widgets/toasts
 import ../ledger
 import ../words
+import ./news
 
 pub view ListButton() {
   var is_open = false
@@ -17,7 +17,7 @@ pub view ListButton() {
       return
     }
 
-    toasts.show("Hung {words.favors(added)}.", kind: :success)
+    news.announce("Hung {words.favors(added.size)}.", added)
     (@is_open, @list) = (false, "")
   }
 
