@@ -1,6 +1,7 @@
 import test_tabs { BrowserTab, css, role, wait }
 import ../helpers {
-  bead_count, beads_in, lift_everything, names, open_list, open_street, start_renaming,
+  bead_count, beads_in, choose, lift_everything, names, open_list, open_street, start_renaming,
+  the_list, two_full_months,
 }
 
 with test_tabs
@@ -41,6 +42,23 @@ test "lifting changes what's on the strings, but nobody's given minus received" 
   expect column(tab, 4) == "0 1 3 3 1 3 0 2 0"
   expect column(tab, 5) == "0 0 0 4 0 1 2 1 5"
   expect column(tab, 6) == balances
+}
+
+test "the tables cover the period that they name, apart from the all-time column" {
+  tab = open_list(the_list)
+  choose(tab, "March 2026")
+  expect tab.texts(css(".card h2")) == ["March 2026"]
+  expect (column(tab, 1), column(tab, 3)) == ("Ada Ben Cleo", "2 1 1")
+  tab.click(role(:tab, "Given and received"))
+  expect column(tab, 6) == "+1 −1 0 0" and column(tab, 7) == "−2 +1 +3 −2"
+  lift_everything(tab)
+  expect column(tab, 6) == "+1 −1 0 0" and column(tab, 7) == "−2 +1 +3 −2"
+}
+
+test "the all-time column is there even when All time is too large to show" {
+  tab = open_list(two_full_months)
+  tab.click(role(:tab, "Given and received"))
+  expect column(tab, 6) == "−600 +600" and column(tab, 7) == "+404 −404"
 }
 
 test "while the second necklace rises, the tables count only the first" {

@@ -1,4 +1,4 @@
-// What each neighbor gave and received, in all and on the strings that still hang.
+// What each neighbor gave and received: in the period, on the strings that still hang, and ever.
 import fields
 import icons { Icon }
 import extra/data_table { column }
@@ -14,7 +14,7 @@ import ../words
 import ./name_tag { NameTag }
 import ./rename_dialog { RenameDialog }
 
-data Row { neighbor: Neighbor, name: Text, standing: Standing, balance: Int }
+data Row { neighbor: Neighbor, name: Text, standing: Standing, balance: Int, all_time: Int }
 Row is fields.Fields
 
 pub view NeighborsTable() {
@@ -22,7 +22,13 @@ pub view NeighborsTable() {
 
   live rows = ledger.street.names.map((neighbor, name) => {
     standing = figures.standing(ledger.plan, motion.lifted, neighbor)
-    Row { neighbor, name, standing, balance: standing.gave_hanging - standing.received_hanging }
+    Row {
+      neighbor,
+      name,
+      standing,
+      balance: standing.gave_hanging - standing.received_hanging,
+      all_time: figures.all_time_balance(ledger.street.favors, neighbor),
+    }
   })
 
   live columns = [
@@ -32,6 +38,7 @@ pub view NeighborsTable() {
     column("standing.gave_hanging", "Gave, on strings"),
     column("standing.received_hanging", "Received, on strings"),
     column("balance", "Gave − received"),
+    column("all_time", "Gave − received, all time"),
     data_table.actions_column("Change"),
   ]
   live listing = data_table.table(@rows, row => "{row.neighbor}", @columns)
@@ -46,7 +53,7 @@ pub view NeighborsTable() {
   }
 
   <p class="muted">
-    "A necklace lifts as many favors that someone gave as they received, so the last column never moves."
+    "A necklace lifts as many favors that someone gave as they received, so “Gave − received” never moves."
   </p>
   <data_table.Table
     table={@listing}
@@ -57,6 +64,7 @@ pub view NeighborsTable() {
       match field {
         "name" => <NameTag neighbor={row.neighbor} name={row.name}/>
         "balance" => <strong class="balance">{words.signed(row.balance)}</strong>
+        "all_time" => "{words.signed(row.all_time)}"
         "actions" => <Changes row={row} on.rename={@renaming = row}/>
         else => "{@listing.cell_text(row, field)}"
       }

@@ -1,6 +1,6 @@
 // The figures that the page shows, once a number of necklaces have been lifted.
 import fields
-import ./favor { Favor, Neighbor, balance }
+import ./favor { DatedFavor, Favor, Neighbor, balance }
 import ./lifting { Lifting }
 import ./necklace { copies }
 
@@ -41,6 +41,14 @@ pub fn standing(plan: Lifting, lifted: Int, neighbor: Neighbor) -> Standing {
     gave_hanging: hanging.count(each => each.helper == neighbor),
     received_hanging: hanging.count(each => each.helped == neighbor),
   }
+}
+
+// Given minus received, whatever the period.
+pub fn all_time_balance(favors: [DatedFavor], neighbor: Neighbor) -> Int {
+  claim result
+    == favors.count(each => each.helper == neighbor) - favors.count(each => each.helped == neighbor)
+
+  balance(favors.map(each => each.bead()), neighbor)
 }
 
 // Settling up a group's debts usually reroutes them. Lifting must never show help that wasn't
