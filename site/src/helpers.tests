@@ -78,6 +78,12 @@ pub fn choose_months(tab: BrowserTab, first: Str, last: Str) {
   tab.click("Show them")
 }
 
+// Opens the Diary, and reads each of its rows.
+pub fn diary(tab: BrowserTab) -> List<Text> {
+  tab.click("Diary")
+  tab.texts(css("tbody tr > :nth-child(-n+4)")).chunks(4).map(cells => cells.join(", "))
+}
+
 pub fn start_renaming(tab: BrowserTab, name: Str) {
   tab.click("Given and received")
   tab.click("Change {name}")

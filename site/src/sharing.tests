@@ -1,6 +1,7 @@
-import test_tabs { css }
+import test_tabs { css, open_blank_tab }
 import ./helpers {
-  bead_count, beads_in, hang, lift_everything, names, necklace, open_list, open_street,
+  bead_count, beads_in, choose, diary, hang, lift_everything, names, necklace, open_list,
+  open_street, period, the_list,
 }
 
 with test_tabs
@@ -94,4 +95,38 @@ test "an older save or link keeps both of O'Neil's houses, and new favors go to 
   lift_everything(tab)
   expect tab.texts(css(".necklace-list bdi")) == ["O'Neil", "Ben", "O'Neil"]
   expect beads_in(tab, necklace(1)) == "ab1 ba1" and beads_in(tab, ".strings") == "bc1"
+}
+
+test "a link keeps every date in another time zone, and leaves out the period" {
+  sender = open_list(the_list)
+  sent = diary(sender)
+  choose(sender, "April 2026")
+  sender.click("Share")
+  copied = sender.copied() else panic("nothing was copied")
+
+  friend = open_blank_tab(browser: "friend")
+  friend.set_time_zone(each("Pacific/Pago_Pago", "Pacific/Kiritimati"))
+  friend.visit("/#{copied.cut('#').1 else panic("the link has no street")}")
+  expect period(friend) == "All time" and diary(friend) == sent and sent.size == 7
+  friend.reload()
+  expect diary(friend) == sent
+  choose(friend, "March 2026")
+  expect bead_count(friend) == 4
+}
+
+// The page wrote these before favors had dates.
+const undated_save = `{"names":[[0,"Ada"],[1,"Ben"],[2,"Cleo"]],"favors":[{"helper":0,"helped":1},`
+  + `{"helper":0,"helped":1},{"helper":0,"helped":1},{"helper":1,"helped":2},`
+  + `{"helper":2,"helped":0}]}`
+
+const undated_link = "/#street=eyJuYW1lcyI6W1swLCJBZGEiXSxbMSwiQmVuIl0sWzIsIkNsZW8iXV0sInN0cmluZ3Mi"
+  + "OltbMCwxLDNdLFsxLDIsMV0sWzIsMCwxXV19"
+
+test "a save or a link from before there were dates opens on All time, with undated favors" {
+  is_link = each(false, true)
+  if not is_link { open_street().store(:local, "street", undated_save) }
+  tab = open_street(address: if is_link { undated_link } else { "/" })
+  expect period(tab) == "All time" and beads_in(tab, ".strings") == "ab3 bc1 ca1"
+  expect tab.texts(css(".necklace-list bdi")) == ["Ada", "Ben", "Cleo", "Ada"]
+  expect diary(tab) == ["No date, Ada, Ben, 3", "No date, Ben, Cleo, 1", "No date, Cleo, Ada, 1"]
 }

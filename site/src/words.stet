@@ -1,7 +1,7 @@
 // The sentences in which the page tells a street's story.
 import time { YearMonth }
 import ./rules/direction { isolated }
-import ./rules/favor { DatedFavor, Favor }
+import ./rules/favor { DatedFavor, Day, Favor }
 import ./rules/figures { Standing }
 import ./rules/lifting { Lifting }
 import ./rules/necklace { Necklace }
@@ -11,6 +11,11 @@ import ./rules/street { Street }
 pub fn favors(count: Int) -> Text { count.with_noun("favor", "favors") }
 
 fn month(named: YearMonth) -> Text { "{time.month_names[named.month - 1]} {named.year}" }
+
+pub fn day(named: Day?) -> Text {
+  date = named else return "No date"
+  "{date.day} {month(date.year_month())}"
+}
 
 pub fn title(named: Period) -> Text {
   match named {

@@ -1,13 +1,15 @@
-// The two tables under the picture.
+// The tables under the picture.
 import widgets/tabs
 import ../ledger
 import ../words
+import ./diary_table { DiaryTable }
 import ./favors_table { FavorsTable }
 import ./neighbors_table { NeighborsTable }
 
 table Book  | title: Str {
   favors    | "Who helped whom"
   neighbors | "Given and received"
+  diary | "Diary"
 }
 
 pub view Books() {
@@ -28,6 +30,7 @@ pub view Books() {
       match @open {
         :favors => <FavorsTable/>
         :neighbors => <NeighborsTable/>
+        :diary => <DiaryTable/>
       }
     </tabs.Panel>
   </section>
