@@ -117,6 +117,10 @@ test "no name changes how the words around it read, anywhere on the page" {
       expect tab.has_text(css("form [role=alert]"), "isn't a number")
       tab.click("Cancel")
 
+      tab.click("Diary")
+      tab.click(css("tbody tr:first-child button"))
+      tab.click("Save")
+
       tab.click("Given and received")
       tab.click(css("tbody tr:first-child button"))
       tab.click("Rename")

@@ -102,6 +102,12 @@ pub fn deed(done: Favor, on: Street) -> Text {
   "{isolated(on.name(done.helper))} helped {isolated(on.name(done.helped))}"
 }
 
+pub fn between(giver: Str, receiver: Str) -> Text { "from {isolated(giver)} to {isolated(receiver)}" }
+
+pub fn redated(to: Day?) -> Text {
+  if to is none { "The date is cleared." } else { "The date is now {day(to)}." }
+}
+
 pub fn signed(number: Int) -> Text {
   if number > 0 { "+{number}" } else if number < 0 { "−{-number}" } else { "0" }
 }

@@ -5,7 +5,6 @@ import extra/data_table { column }
 import widgets/toasts
 import ../ledger
 import ../motion
-import ../rules/direction { isolated }
 import ../rules/favor { Favor }
 import ../rules/figures
 import ../rules/lifting { distinct }
@@ -15,7 +14,7 @@ import ./name_tag { NameTag }
 data Row { favor: Favor, giver: Text, receiver: Text, tally: figures.Tally }
 Row is fields.Fields
 
-fn Row.between(self) -> Text { "from {isolated(@giver)} to {isolated(@receiver)}" }
+fn Row.between(self) -> Text { words.between(@giver, @receiver) }
 
 pub view FavorsTable() {
   live rows = distinct(ledger.plan.strings[0]).map(favor => Row {

@@ -328,6 +328,31 @@ pub fn Street.cut_string(edit self, string: Favor, during: Period) {
   @favors.retain(favor => not is_on(favor, string, during))
 }
 
+// Moves all the favors that are equal to `row` to another day, and returns how many there were.
+pub fn Street.redate(edit self, row: DatedFavor, day: Day?) -> Int fails Refusal {
+  spec times = (old @favors).count_of(row)
+  spec is_same_month = Period.around(day) == Period.around(row.day)
+  claim succeeds
+    == (times > 0 and (is_same_month or Period.around(day).count(old @favors) + times <= max_beads))
+  claim if fails { identical(self, old self) } else { result == times }
+  claim if succeeds {
+    every i, favor in old @favors {
+      @favors[i].day == if favor == row { day } else { favor.day }
+    }
+  }
+
+  // Changing a date never changes who helped whom, or how often.
+  claim @favors.map(favor => favor.bead()) == (old @favors).map(favor => favor.bead())
+  claim identical(@names, old @names)
+
+  count = @favors.count(favor => favor == row)
+  if count == 0 { fail Refusal.gone }
+  moved = @favors.map(favor => if favor == row { row.bead().on(day) } else { favor })
+  if not Period.around(day).fits(moved) { fail no_room_on(day) }
+  @favors = moved
+  count
+}
+
 pub fn Street.set_name(edit self, neighbor: Neighbor, typed: Str) fails Refusal {
   spec is_free = every other: Neighbor {
     other == neighbor or not (old self).is_called(other, typed)

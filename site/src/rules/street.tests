@@ -121,6 +121,7 @@ test "a month holds 999 favors, whichever its days, and a street 5,000" {
     day: each(none, some(day("2026-05-01"))),
   ) fails Refusal.no_beads
   expect street.favors.size == 5000 and street.names.size == 2
+  expect street.redate(undated("ab")[0], day("2026-05-01")) == 5
   expect link.read_street(link.write(street))?.favors.size == 5000
   expect json.decode<Street>(json.encode(street)) == street
 }
@@ -259,6 +260,7 @@ type Step =
   | take_back(Person, Person, Span)
   | repeat(Person, Person, Span)
   | cut(Person, Person, Span)
+  | redate(row: Size, When)
   | rename(Person, Person)
   | remove(Person)
 
@@ -328,6 +330,20 @@ fn take_step(step: Step, edit street: Street, edit model: Model) {
       street.cut_string(done, span.period())
       model.beads.retain(bead => bead.bead() != done or not span.has(bead))
     }
+    :redate(place, when) => {
+      if model.beads.is_empty() { return }
+      row = copy model.beads[place % model.beads.size]
+      var others = Model { ..model, beads: model.beads.filter(bead => bead != row) }
+      times = model.beads.size - others.beads.size
+      if others.refusal(times, when.written) is some(refusal) {
+        expect street.redate(row, when.day()) fails refusal
+        return
+      }
+
+      expect street.redate(row, when.day()) == times
+      others.beads.grow_by(times, DatedFavor { ..row, day: when.day() })
+      model = others
+    }
     :rename(from, to) => {
       turn = model.turn(from) else return
       if from != to and model.turn(to) is not none {
@@ -349,7 +365,7 @@ fn take_step(step: Step, edit street: Street, edit model: Model) {
   }
 }
 
-test "after any changes, a street, its save and its link agree with a plain model" (
+test "after any changes, a street, its save, its link and its periods agree with a plain model" (
   steps: List<Step>,
 ) {
   var street = Street(), model = Model {}
@@ -361,6 +377,11 @@ test "after any changes, a street, its save and its link agree with a plain mode
       expect found.names.keys() == model.houses.map(house => house.turn)
       expect found.names.values() == model.houses.map(house => Text(house.person.tidy))
       expect in_order(found.favors) == in_order(model.beads)
+    }
+
+    for span in Span.all {
+      expect span.period().beads(street.favors).sorted()
+        == model.beads.filter(bead => span.has(bead)).map(bead => bead.bead()).sorted()
     }
   }
 }
