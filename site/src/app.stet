@@ -62,6 +62,10 @@ view HowItWorks() {
       "What you gave minus what you received is the same before and after. The strings that "
       "remain show where help flowed onward."
     </p>
+    <p>
+      <strong>"One period at a time. "</strong>
+      "Pick a month, a season or a year above the picture, and only its favors are hung."
+    </p>
     <p>"Your street is saved in this browser, and goes nowhere unless you share its link."</p>
   </section>
 }

@@ -6,6 +6,7 @@ pub table Example | title: Str     | list: Str {
   lantern_lane    | "Lantern Lane" | lantern_lane
   plum_court      | "Plum Court"   | plum_court
   harbor_row      | "Harbor Row"   | harbor_row
+  winter_walk | "Winter Walk" | winter_walk
 }
 
 pub fn Example.street(self) -> Street {
@@ -66,4 +67,24 @@ const harbor_row = """
   Ivo, Chen, 1
   """
 
-expect Example.all.map(example => example.street().names.size) == [9, 3, 14]
+// Each month has a small loop of its own, but the longest takes the whole winter to close.
+const winter_walk = """
+  Nia, Omar, 3, 2025-11-08
+  Omar, Nia, 2, 2025-11-15
+  Omar, Pia, 3, 2025-11-22
+  Sam, Tova, 2, 2025-11-29
+  Pia, Raj, 4, 2025-12-06
+  Raj, Sam, 2, 2025-12-13
+  Sam, Pia, 2, 2025-12-20
+  Uri, Nia, 1, 2025-12-31
+  Raj, Tova, 3, 2026-01-10
+  Tova, Uri, 5, 2026-01-17
+  Uri, Tova, 2, 2026-01-24
+  Nia, Omar, 2, 2026-02-07
+  Uri, Nia, 3, 2026-02-14
+  Nia, Sam, 1, 2026-02-21
+  Sam, Uri, 1, 2026-02-28
+  Omar, Raj, 2
+  """
+
+expect Example.all.map(example => example.street().names.size) == [9, 3, 14, 7]

@@ -58,3 +58,18 @@ test "a pasted list is hung whole or not at all, and outlasts its dialog" {
   expect tab.is_visible("Hung 5 favors.")
   expect names(tab) == "Uma Vic" and beads_in(tab, ".strings") == "ab3 ba2"
 }
+
+test "the winter's example has a loop in each month, and a longer one in none of them" {
+  tab = open_street()
+  tab.click("Examples")
+  tab.click("Winter Walk")
+  expect tab.texts(css(".necklace-list li:last-child .name-tag"))
+    == ["Nia", "Omar", "Pia", "Raj", "Tova", "Uri"]
+  for (month, members) in [
+    ("November 2025", "Nia Omar"), ("December 2025", "Pia Raj Sam"), ("January 2026", "Tova Uri"),
+    ("February 2026", "Nia Sam Uri"),
+  ] {
+    helpers.choose(tab, month)
+    expect tab.texts(css(".necklace-list .name-tag")).join(" ") == members
+  }
+}
