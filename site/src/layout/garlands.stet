@@ -5,7 +5,7 @@ import ../rules/necklace { Necklace, copies }
 import ./houses { House }
 import ./point { Point }
 import ./sky { Hoop }
-import ./strings { Line, Strand }
+import ./strings { Line, Slack, Strand }
 import ./thread { Thread }
 
 // A charm marks where a neighbor received one strand, and passed on the next.
@@ -35,6 +35,7 @@ pub fn rise(
   necklace: Necklace,
   hanging: [Favor],
   homes: [House],
+  slack: Slack,
   hoop: Hoop,
   spin: F64,
   height: F64,
@@ -52,7 +53,8 @@ pub fn rise(
         == if necklace.round[..i].has(other) { hanging.count_of(other) - necklace.laps } else { 0 }
     }
 
-    (low, high) = (strings.drape(favor, homes), arc(necklace, i, hoop, spin))
+    (low, high) =
+      (strings.drape(favor, homes, slack.get(favor) else 0.0), arc(necklace, i, hoop, spin))
     before = low.seats(copies(hanging, favor))
     staying = before.size - necklace.laps
 

@@ -19,13 +19,17 @@ test "no bead jumps, appears or vanishes as a necklace takes off or lands" {
 
   before = favors("ab ab ab bc bc ca ca ca ca")
   necklace = lift_all(before).necklaces[0]
+  slack = Map.of(favors("ab ca"), favor => (favor, 20.0 * F64(favor.helper - 1)))
 
-  takeoff = rise(necklace, before, homes, hoop, 0.0, 0.0)
-  expect look_alike(strings.hang(before, homes), takeoff.garland.strands + takeoff.left_behind)
+  takeoff = rise(necklace, before, homes, slack, hoop, 0.0, 0.0)
+  expect look_alike(
+    strings.hang(before, homes, slack),
+    takeoff.garland.strands + takeoff.left_behind,
+  )
 
-  landing = rise(necklace, before, homes, hoop, 0.0, 1.0)
+  landing = rise(necklace, before, homes, slack, hoop, 0.0, 1.0)
   expect look_alike(aloft(necklace, hoop).strands, landing.garland.strands)
-  expect look_alike(strings.hang(favors("ab ca ca"), homes), landing.left_behind)
+  expect look_alike(strings.hang(favors("ab ca ca"), homes, slack), landing.left_behind)
 }
 
 test "a necklace goes clockwise, with each strand ending at the charm of whoever it helped" {
@@ -38,6 +42,6 @@ test "a necklace goes clockwise, with each strand ending at the charm of whoever
 test "a necklace lands turned as far as the others have spun" {
   homes = houses.arrange(Example.lantern_lane.street().names, Ground { stage: :wide, curl: 0.0 })
   swap = favors("ab ba")
-  landing = rise(lift_all(swap).necklaces[0], swap, homes, hoop, pi / 2.0, 1.0)
+  landing = rise(lift_all(swap).necklaces[0], swap, homes, Map(), hoop, pi / 2.0, 1.0)
   expect landing.garland.charms[0].middle.svg() == "380.0 150.0"
 }

@@ -22,6 +22,8 @@ pub fn Thread.along(curve: fn(F64) -> Point) -> Thread {
   Thread { points: List.filled_by(segments + 1, i => walk(rough, F64(i) * step)) }
 }
 
+pub fn Thread.length(self) -> F64 { length_of(@points) }
+
 fn length_of(points: [Point]) -> F64 {
   var total = 0.0
   for i in 1..points.size { total += (points[i] - points[i - 1]).length() }
@@ -57,7 +59,7 @@ pub fn slide(from: [Seat], to: [Seat], share: F64) -> List<Seat> {
 pub fn Thread.seats(self, count: Int, largest: F64, clearance: F64) -> List<Seat> {
   claim result.size == max(count, 0)
 
-  length = max(length_of(@points), 1.0)
+  length = max(@length(), 1.0)
   room = max(length - 2.0 * clearance, length / 3.0)
   pitch = min(largest * bead_pitch, room / F64(count))
   radius = max(pitch / bead_pitch, min(smallest_bead, largest))

@@ -1,7 +1,7 @@
 // Glass beads on a thread. A bead has its helper's color, and points at the neighbor they helped.
 import ../layout/houses { House }
 import ../layout/point { path_through }
-import ../layout/strings { Strand }
+import ../layout/strings { Slack, Strand }
 import ../rules/favor { Favor, Neighbor }
 import ./colors { hue }
 
@@ -37,12 +37,12 @@ pub view Beads(strand: Strand, ...g) {
 }
 
 // Marks where a necklace hung before it was lifted.
-pub view Trail(round: [Favor], homes: [House]) {
+pub view Trail(round: [Favor], homes: [House], slack: Slack) {
   for step in round key step.helper {
     <path
       class="trail tinted"
       style.--hue={hue(step.helper)}
-      d={path_through(strings.drape(step, homes).cord.points)}
+      d={path_through(strings.drape(step, homes, slack.get(step) else 0.0).cord.points)}
     />
   }
 }

@@ -113,3 +113,51 @@ test "all of a street's beads are threaded, straight or curled, and while a neck
 
   expect total == 62
 }
+
+const long_strings = """
+  Ada, Ben
+  Cleo, Dev
+  Elif, Femi
+  Greta, Hugo
+  Ines, Jo
+  Kofi, Lena
+  Ada, Lena, 6
+  Ben, Lena, 6
+  Ada, Kofi, 6
+  Ben, Kofi, 6
+  """
+
+test "long strings hang apart, so that no bead has its middle inside another" {
+  set_time_limit(2m)
+  tab = open_list(long_strings)
+  if each(false, true) { tab.resize(360, 740) }
+  wait(1s)
+
+  var all = List<Drawn>()
+  for place in 1..=10 {
+    strand = ".strings .strand:nth-child({place})"
+    beads = beads_on(tab, strand)
+    expect_threaded(tab, strand, beads)
+    expect beads.all(bead => bead.tip.x > 0.0)
+    all += beads
+  }
+
+  // A drop's point is the farthest that it reaches.
+  expect all.size == 30
+  for i, bead in all {
+    expect all[..i].all(other => (other.middle - bead.middle).length() > 1.55 * bead.radius)
+  }
+}
+
+test "a string keeps its height while a necklace rises from it, and the trail lies along it" {
+  tab = open_list("{long_strings}\nKofi, Ben")
+  cord = css(".strings [data-favor='1-10'] .cord")
+  before = tab.attribute(cord, "d")
+  tab.click("Lift the necklaces")
+  wait(1s)
+  expect tab.attribute(css("{necklace(1)} > .strand:nth-child(2) .cord"), "d") == before
+  wait(3s)
+  tab.click(css(".necklace-list button"))
+  expect tab.attribute(cord, "d") == before
+  expect tab.count(css(".trail[d='{before else "none"}']")) == 1
+}

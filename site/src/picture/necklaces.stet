@@ -3,6 +3,7 @@ import unicode
 import ../layout/garlands { Garland }
 import ../layout/houses { House }
 import ../layout/sky { Hoop }
+import ../layout/strings { Slack }
 import ../ledger
 import ../motion
 import ../rules/direction { isolated }
@@ -11,7 +12,7 @@ import ../spotlight
 import ./beads { Beads }
 import ./colors { hue }
 
-pub view Necklaces(homes: [House]) {
+pub view Necklaces(homes: [House], slack: Slack) {
   live hoops = sky.hoops(ledger.plan.necklaces.size, motion.pavement)
 
   <radialGradient id="glow">
@@ -32,7 +33,7 @@ pub view Necklaces(homes: [House]) {
       if i < motion.lifted {
         <Spinning necklace={each} hoop={@hoops[i]}/>
       } else if i == motion.lifted and motion.is_rising {
-        <Rising necklace={each} hoop={@hoops[i]} homes={homes}/>
+        <Rising necklace={each} hoop={@hoops[i]} homes={homes} slack={slack}/>
       }
     </g>
   }
@@ -57,9 +58,9 @@ view Spinning(necklace: Necklace, hoop: Hoop) {
   </g>
 }
 
-view Rising(necklace: Necklace, hoop: Hoop, homes: [House]) {
+view Rising(necklace: Necklace, hoop: Hoop, homes: [House], slack: Slack) {
   live hanging = ledger.plan.strings[motion.lifted]
-  live flight = garlands.rise(necklace, @hanging, homes, hoop, motion.spin, motion.height)
+  live flight = garlands.rise(necklace, @hanging, homes, slack, hoop, motion.spin, motion.height)
 
   for strand in @flight.left_behind key strand.favor { <Beads strand={strand}/> }
   <Jewels garland={@flight.garland} turned={0.0}/>

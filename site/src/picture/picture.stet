@@ -1,7 +1,9 @@
 // The whole scene, from the back to the front. To a screen reader it's one image, so whatever a
 // click does here can also be done from the list of necklaces or the table of neighbors.
+import ../layout/ground { Ground }
 import ../layout/houses { House }
-import ../layout/strings
+import ../layout/spreading
+import ../layout/strings { Slack }
 import ../ledger
 import ../motion
 import ../rules/favor { Favor, Neighbor }
@@ -14,6 +16,10 @@ import ./scenery
 pub view Picture() {
   live stage = motion.pavement.stage
   live homes = houses.arrange(ledger.nameplates, motion.pavement)
+
+  // This goes by all of the period's beads, so that no string jumps as the street lifts or curls.
+  live straight_row = houses.arrange(ledger.nameplates, Ground { stage: @stage, curl: 0.0 })
+  live slack = spreading.spread(ledger.plan.strings[0], @straight_row)
 
   <svg
     id="picture"
@@ -37,11 +43,11 @@ pub view Picture() {
     if @homes.is_empty() { <VacantHouses/> }
     <scenery.Pavement pavement={motion.pavement}/>
     for label in houses.labels(@homes, motion.pavement) { <Nameplate label={label}/> }
-    <Strings homes={@homes}/>
+    <Strings homes={@homes} slack={@slack}/>
     if spotlight.subject is :necklace(index) and index < motion.lifted {
-      <Trail round={ledger.plan.necklaces[index].round} homes={@homes}/>
+      <Trail round={ledger.plan.necklaces[index].round} homes={@homes} slack={@slack}/>
     }
-    <Necklaces homes={@homes}/>
+    <Necklaces homes={@homes} slack={@slack}/>
   </svg>
 }
 
@@ -56,7 +62,7 @@ view VacantHouses() {
   </g>
 }
 
-view Strings(homes: [House]) {
+view Strings(homes: [House], slack: Slack) {
   // A necklace that's on its way up draws the strings that it's leaving.
   live in_flight: List<Favor> = if motion.is_rising {
     ledger.plan.necklaces[motion.lifted].round
@@ -67,7 +73,7 @@ view Strings(homes: [House]) {
   live at_rest = ledger.plan.strings[motion.lifted].filter(each => not @in_flight.has(each))
 
   <g class="strings">
-    for strand in strings.hang(@at_rest, homes) key strand.favor {
+    for strand in strings.hang(@at_rest, homes, slack) key strand.favor {
       <Beads strand={strand} class.dimmed={not spotlight.lights_string(strand.favor)}/>
     }
   </g>
