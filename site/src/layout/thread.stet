@@ -18,23 +18,22 @@ pub data Bead { middle: Point, heading: F64, radius: F64 }
 
 pub fn Thread.along(curve: fn(F64) -> Point) -> Thread {
   rough = List.filled_by(segments + 1, i => curve(F64(i) / F64(segments)))
-  step = length_of(rough) / F64(segments)
-  Thread { points: List.filled_by(segments + 1, i => walk(rough, F64(i) * step)) }
+  strides = strides_of(rough)
+  step = strides.sum() / F64(segments)
+  Thread { points: List.filled_by(segments + 1, i => walk(rough, strides, F64(i) * step)) }
 }
 
-pub fn Thread.length(self) -> F64 { length_of(@points) }
+pub fn Thread.length(self) -> F64 { strides_of(@points).sum() }
 
-fn length_of(points: [Point]) -> F64 {
-  var total = 0.0
-  for i in 1..points.size { total += (points[i] - points[i - 1]).length() }
-  total
+// How far it is from each point to the next.
+fn strides_of(points: [Point]) -> List<F64> {
+  List.filled_by(points.size - 1, i => (points[i + 1] - points[i]).length())
 }
 
-fn walk(points: [Point], distance: F64) -> Point {
+fn walk(points: [Point], strides: [F64], distance: F64) -> Point {
   var left = distance
-  for i in 1..points.size {
-    stride = (points[i] - points[i - 1]).length()
-    if left < stride { return points[i - 1].toward(points[i], left / stride) }
+  for i, stride in strides {
+    if left < stride { return points[i].toward(points[i + 1], left / stride) }
     left -= stride
   }
 
