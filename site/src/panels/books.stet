@@ -9,7 +9,7 @@ import ./neighbors_table { NeighborsTable }
 table Book  | title: Str {
   favors    | "Who helped whom"
   neighbors | "Given and received"
-  diary | "Diary"
+  diary     | "Diary"
 }
 
 pub view Books() {

@@ -61,6 +61,14 @@ test "the all-time column is there even when All time is too large to show" {
   expect column(tab, 6) == "−600 +600" and column(tab, 7) == "+404 −404"
 }
 
+test "the all-time column and the menus are in sight in a narrow window" {
+  tab = open_street()
+  tab.resize(1100, 800)
+  tab.click(role(:tab, "Given and received"))
+  (card, menu) = (tab.bounding_box(css("section.card")), tab.bounding_box("Change Ada"))
+  expect menu.x + menu.width <= card.x + card.width
+}
+
 test "while the second necklace rises, the tables count only the first" {
   tab = open_street()
   tab.click("Lift the necklaces")

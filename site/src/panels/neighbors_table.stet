@@ -57,6 +57,7 @@ pub view NeighborsTable() {
   </p>
   <data_table.Table
     table={@listing}
+    class="figures"
     label="Neighbors"
     empty="Neighbors move in with their first favor."
   >
