@@ -6,7 +6,7 @@ pub table Example | title: Str     | list: Str {
   lantern_lane    | "Lantern Lane" | lantern_lane
   plum_court      | "Plum Court"   | plum_court
   harbor_row      | "Harbor Row"   | harbor_row
-  winter_walk | "Winter Walk" | winter_walk
+  winter_walk     | "Winter Walk"  | winter_walk
 }
 
 pub fn Example.street(self) -> Street {

@@ -102,7 +102,10 @@ pub fn rename(neighbor: Neighbor, known_as: Str, name: Str) {
 // Returns the row's favors as they now are. As with a renaming, the names say who was meant.
 pub fn redate(row: DatedFavor, giver: Str, receiver: Str, day: Day?) -> List<DatedFavor> {
   change(it => {
-    if not (it.still_has(row.helper, giver) and it.still_has(row.helped, receiver)) { fail Refusal.gone }
+    if not (it.still_has(row.helper, giver) and it.still_has(row.helped, receiver)) {
+      fail Refusal.gone
+    }
+
     List.filled(it.redate(row, day), row.bead().on(day))
   })
 }

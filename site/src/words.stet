@@ -102,7 +102,9 @@ pub fn deed(done: Favor, on: Street) -> Text {
   "{isolated(on.name(done.helper))} helped {isolated(on.name(done.helped))}"
 }
 
-pub fn between(giver: Str, receiver: Str) -> Text { "from {isolated(giver)} to {isolated(receiver)}" }
+pub fn between(giver: Str, receiver: Str) -> Text {
+  "from {isolated(giver)} to {isolated(receiver)}"
+}
 
 pub fn redated(to: Day?) -> Text {
   if to is none { "The date is cleared." } else { "The date is now {day(to)}." }

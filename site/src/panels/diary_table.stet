@@ -49,7 +49,12 @@ pub view DiaryTable() {
   <data_table.Footer table={@listing}/>
 
   if @redating is some(row) {
-    <RedateDialog row={row.favor.on(row.day)} giver={row.giver} receiver={row.receiver} on.close={@redating = none}/>
+    <RedateDialog
+      row={row.favor.on(row.day)}
+      giver={row.giver}
+      receiver={row.receiver}
+      on.close={@redating = none}
+    />
   }
 }
 

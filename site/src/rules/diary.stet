@@ -11,7 +11,13 @@ pub fn rows(favors: [DatedFavor]) -> List<Row> {
   }
 
   var counts = Map<DatedFavor, Int>()
-  for favor in favors { counts.get_or_insert(favor, 0) += 1 }
+  for i, favor in favors {
+    invariant every other: DatedFavor { (counts.get(other) else 0) == favors[..i].count_of(other) }
+    invariant every _, count in counts { count > 0 }
+
+    counts.get_or_insert(favor, 0) += 1
+  }
+
   counts.keys()
     .sorted_by(favor => (-favor.recency(), favor.helper, favor.helped))
     .map(favor => Row { favor, times: counts[favor] })

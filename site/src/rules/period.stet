@@ -5,6 +5,8 @@ import ./favor { DatedFavor, Day, Favor }
 // Every favor on show is drawn as a bead of its own, and more than this would be a blur.
 pub const max_beads = 999
 
+pub const max_favors = 5000
+
 pub type Period = all_time | no_date | months(first: YearMonth, last: YearMonth)
 
 // The month that a favor belongs to, or else "No date".
@@ -50,6 +52,8 @@ pub fn Period.fits(self, favors: [DatedFavor]) -> Bool { @count(favors) <= max_b
 
 // Whether each month can be shown, and "No date" too.
 pub fn every_month_fits(favors: [DatedFavor]) -> Bool {
+  require favors.size <= max_favors
+  claim never panics
   claim result == every day: Day? { Period.around(day).fits(favors) }
 
   Set.of(favors.map(favor => Period.around(favor.day))).keys().all(month => month.fits(favors))

@@ -3,9 +3,8 @@ import json { Json }
 import time
 import unicode
 import ./favor { DatedFavor, Day, Favor, Neighbor, max_neighbors }
-import ./period { Period, every_month_fits, max_beads }
+import ./period { Period, every_month_fits, max_beads, max_favors }
 
-pub const max_favors = 5000
 pub const max_name_length = 20
 
 // A character can have any number of accents, but the longest emoji takes only 35 bytes.
@@ -117,7 +116,7 @@ spec fn Street.is_latest_month(self, month: Period) -> Bool {
 // The period to show, once a change may have made the chosen one too large.
 pub fn Street.settle(self, chosen: Period) -> Period {
   claim result.fits(@favors)
-  claim result == if chosen.fits(@favors) { chosen } else { @opening_period() }
+  claim if chosen.fits(@favors) { result == chosen } else { @is_latest_month(result) }
 
   if chosen.fits(@favors) { chosen } else { @opening_period() }
 }
@@ -269,10 +268,10 @@ fn Street.latest(self, string: Favor, during: Period) -> DatedFavor? {
     @is_bare(string, during)
   }
 
-  @favors.filter(favor => is_on(favor, string, during)).max_by(favor => favor.recency())
+  during.select(@favors).filter(favor => favor.bead() == string).max_by(favor => favor.recency())
 }
 
-fn is_on(favor: DatedFavor, string: Favor, during: Period) -> Bool {
+spec fn is_on(favor: DatedFavor, string: Favor, during: Period) -> Bool {
   favor.bead() == string and during.covers(favor.day)
 }
 
@@ -325,7 +324,7 @@ pub fn Street.cut_string(edit self, string: Favor, during: Period) {
 
   claim identical(@names, old @names)
 
-  @favors.retain(favor => not is_on(favor, string, during))
+  @favors.retain(favor => favor.bead() != string or not during.covers(favor.day))
 }
 
 // Moves all the favors that are equal to `row` to another day, and returns how many there were.
@@ -348,6 +347,13 @@ pub fn Street.redate(edit self, row: DatedFavor, day: Day?) -> Int fails Refusal
   count = @favors.count(favor => favor == row)
   if count == 0 { fail Refusal.gone }
   moved = @favors.map(favor => if favor == row { row.bead().on(day) } else { favor })
+  prove every other: Day? {
+    Period.around(other).count(moved)
+      == Period.around(other).count(@favors) + count * (
+        Int(Period.around(other).covers(day)) - Int(Period.around(other).covers(row.day))
+      )
+  }
+
   if not Period.around(day).fits(moved) { fail no_room_on(day) }
   @favors = moved
   count

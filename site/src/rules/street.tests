@@ -133,6 +133,13 @@ test "a saved street is refused if a month, or No date, is too full to show" {
   expect (read is none) == (count == 1000)
 }
 
+test "a saved street is refused if it has over 5,000 favors" {
+  count = each(5000, 5001)
+  kept = List.filled_by(count, i => `{"helper":0,"helped":1,"day":"` + "{2000 + i % 9}-03-14\"}")
+  read = json.try_decode<Street>(`{"names":[[0,"A"],[1,"B"]],"favors":[` + kept.join(",") + "]}")
+  expect (read is none) == (count == 5001)
+}
+
 test "the page opens on All time while that fits, and then on the latest month" {
   var street = Street()
   expect street.opening_period() == :all_time
