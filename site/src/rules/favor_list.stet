@@ -119,8 +119,12 @@ fn read_day(cell: Str) -> Day? fails Problem {
 }
 
 // This takes in "3/4/26" and "4 March 2026" too, so that they're refused as dates, and can't pass
-// for the end of a name.
+// for the end of a name. "Flat 1-2-3" isn't one.
 fn looks_like_date(text: Str) -> Bool {
+  lower = text.lower_ascii()
+  has_month = time.month_names.any(month => lower.contains(month[..3].lower_ascii()))
+  if lower.chars.any(c => c is 'a'..='z') and not has_month { return false }
+
   numbers = unicode.split_where(text, c => not c.is_digit()).filter(digits => not digits.is_empty())
   numbers.size >= 3 or (numbers.size == 2 and numbers.any(digits => digits.size == 4))
 }

@@ -57,7 +57,7 @@ test "an impossible date, or one written another way, is refused as a date" {
     "2026-3-14",
     "2026-03",
     "4 March 2026",
-    "2026-03-14T09:00",
+    "2026-03-14 09:00",
   )
   reason = "“{date}” isn't a day from 2000 to 2099, written like 2026-03-14."
   expect add_to(Street(), "Ada, Ben\nAda, Ben, {each("", "1, ")}{date}") fails BadLine {
@@ -75,8 +75,13 @@ test "a date never ends up in a name because the line changed its separator" {
     "Ada, Ben, 3\t",
     "Ada, Ben\t\t",
   )
-  line = start + each("2026-03-14", "2026-02-29", "3/4/2026")
+  line = start + each("2026-03-14", "2026-02-29", "3/4/2026", "4 Mar 2026")
   expect add_to(Street(), "Ada, Ben\n{line}") fails BadLine { number: 2, .. }
+}
+
+test "an address with several numbers is still a name, beside one that has a comma" {
+  address = each("Flat 1-2-3", "1200 5th Ave", "12-14")
+  expect add_to(Street(), "Smith, J\t{address}").names.values() == ["Smith, J", address]
 }
 
 test "a list is added to the favors that are there" {
@@ -94,6 +99,8 @@ test "a bad line is reported by its number, counting blank ones" {
     "Ada, Ben, 1, 2026-03-14, 2",
     "Ada, Ben, 0, 2026-03-14",
     "Ada, , 2026-03-14",
+    "Ada, Ben, 2026-03-14T09:00",
+    "Ada, Ben, 1, 2026-03-14T09:00",
     "Ada, ada",
     ", Ben",
     "\"Ada, Ben",
