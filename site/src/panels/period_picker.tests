@@ -121,6 +121,24 @@ test "every tab goes to All time when the street is replaced, and the question c
   }
 }
 
+test "a tab that slept through a replacement goes to All time when it comes back" {
+  (tab, other) = (open_list(the_list), open_street(browser: "other"))
+  choose(tab, "March 2026")
+  for example in ["Harbor Row", "Plum Court"] {
+    other.click("Examples")
+    other.click(example)
+  }
+
+  tab.hide()
+  for key in ["street", "replacements"] {
+    tab.store(:local, key, other.stored(:local, key), is_heard: false)
+  }
+
+  tab.show()
+  wait(1s)
+  expect period(tab) == "All time" and bead_count(tab) == 17
+}
+
 test "the spotlight goes by the period, and goes off when that changes" {
   tab = open_list(the_list)
   tab.click(css(".necklace-list button"))

@@ -1,4 +1,5 @@
-import ./helpers { dated, favors, month, months, undated }
+import ./helpers { Few, When, dated, favors, month, months, undated }
+import ./lifting { lift_all }
 
 fn kept() -> List<DatedFavor> {
   dated("2026-03-01", "ab ab")
@@ -30,4 +31,16 @@ test "each month and year that has favors is offered once, between All time and 
     month("2025-03"),
     :no_date,
   ]
+}
+
+test "a period's necklaces are those of its favors alone, whatever their days and their order" (
+  entered: List<(Few, Few, When)>,
+) {
+  all = entered.map(((helper, helped, when)) => DatedFavor { day: when.day(), helper, helped })
+  winter: List<When> = [:new_years_eve, :first_of_march, :last_of_march]
+  alone = entered
+    .filter(each => winter.has(each.2))
+    .map(((helper, helped, _)) => Favor { helper, helped })
+  expect lift_all(months("2025-12", "2026-03").beads(all)).necklaces
+    == lift_all(alone.sorted()).necklaces
 }
