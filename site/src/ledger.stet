@@ -19,7 +19,8 @@ live saved =
   storage.slot("street", Example.lantern_lane.street(), on.outside_change: @history.clear())
 
 // A save doesn't say whether it changed the street or replaced it, so this tells the other tabs.
-live replacements = storage.slot("replacements", u32(0), shows_notice: false, on.outside_change: start_over())
+live replacements =
+  storage.slot("replacements", u32(0), shows_notice: false, on.outside_change: start_over())
 
 pub live street = @saved.value
 var chosen = @street.opening_period()
