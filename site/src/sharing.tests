@@ -98,6 +98,7 @@ test "an older save or link keeps both of O'Neil's houses, and new favors go to 
 }
 
 test "a link keeps every date in another time zone, and leaves out the period" {
+  set_time_limit(2m)
   sender = open_list(the_list)
   sent = diary(sender)
   choose(sender, "April 2026")

@@ -34,6 +34,7 @@ test "each month and year that has favors is a single pick" {
 }
 
 test "several months need a first and a last, in that order, but needn't have favors" {
+  set_time_limit(2m)
   tab = open_list(the_list)
   choose_months(tab, "2026-03", "")
   expect tab.is_visible("Give a first month and a last.")

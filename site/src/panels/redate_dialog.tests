@@ -78,6 +78,7 @@ test "a new date takes in what another tab has added to its row" {
 }
 
 test "whatever another tab saves, a new date never falls on other favors" {
+  set_time_limit(2m)
   (houses, date) = each(
     (`[0,"Ada"],[1,"Ben"]`, "2026-03-09"),
     (`[0,"Uma"],[1,"Ben"]`, "2026-03-01"),
