@@ -32,6 +32,15 @@ pub fn Favor.on(self, day: Day?) -> DatedFavor {
 // Strings and necklaces are made of these, so no date can affect them.
 pub fn DatedFavor.bead(self) -> Favor { Favor { helper: @helper, helped: @helped } }
 
+// The same favor, with one neighbor in another's place.
+pub fn DatedFavor.handed_over(self, from: Neighbor, to: Neighbor) -> DatedFavor {
+  DatedFavor {
+    day: @day,
+    helper: if @helper == from { to } else { @helper },
+    helped: if @helped == from { to } else { @helped },
+  }
+}
+
 // A number to sort by, such as 20260314.
 pub fn DatedFavor.recency(self) -> Int {
   day = @day else return 0

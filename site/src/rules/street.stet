@@ -19,6 +19,8 @@ pub table Refusal | message: Str {
   moved_out       | "That neighbor no longer lives here."
   gone            | "Those favors are no longer here as they were."
   same_neighbor   | "A favor takes two different neighbors."
+  same_house      | "A merge takes two different neighbors."
+  favors_between  | "Nobody can help themselves, so first remove the favors between these two."
   far_day         | "A date has to be from 2000 to 2099."
   no_house        | "The street has room for 24 neighbors."
   no_beads        | "The street has room for 5,000 favors."
@@ -405,6 +407,34 @@ pub fn Street.move_out(edit self, neighbor: Neighbor) {
 
   @favors.retain(favor => not favor.bead().involves(neighbor))
   remove_house(edit @names, neighbor)
+}
+
+// A neighbor as someone saw them, which may have been before another tab's change.
+pub data Seen { neighbor: Neighbor, name: Text }
+
+// This is stricter than `still_has`, since a merge chooses between spellings.
+pub fn Street.is_as_seen(self, seen: Seen) -> Bool { @names.get(seen.neighbor) == seen.name }
+
+// Gives one neighbor's favors to another and takes their house away. Returns how many favors moved.
+pub fn Street.merge(edit self, stray: Seen, kept: Seen) -> Int fails Refusal {
+  (from, into) = (stray.neighbor, kept.neighbor)
+  if not (@is_as_seen(stray) and @is_as_seen(kept)) { fail Refusal.moved_out }
+  if from == into { fail Refusal.same_house }
+  if not @favors_between(from, into).is_empty() { fail Refusal.favors_between }
+
+  moved = @count_favors(from)
+  @favors = @favors.map(favor => favor.handed_over(from, into))
+  remove_house(edit @names, from)
+  moved
+}
+
+// Those that they gave and those that they received, in every period.
+pub fn Street.count_favors(self, neighbor: Neighbor) -> Int {
+  @favors.count(favor => favor.bead().involves(neighbor))
+}
+
+pub fn Street.favors_between(self, one: Neighbor, other: Neighbor) -> List<DatedFavor> {
+  @favors.filter(favor => favor.bead().involves(one) and favor.bead().involves(other))
 }
 
 fn remove_house(edit names: Map<Neighbor, Text>, neighbor: Neighbor) {

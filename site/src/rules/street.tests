@@ -195,6 +195,44 @@ test "a newcomer gets the last house, and none of the favors of someone who left
   expect json.decode<Street>(json.encode(street)).names.values() == ["Ben", "Cleo", "Dev"]
 }
 
+fn seen(street: Street, neighbor: Neighbor) -> Seen {
+  Seen { neighbor, name: street.name(neighbor) }
+}
+
+test "a merge hands over the favors given and received, with their dates, and frees a turn" {
+  var street = Street()
+  _ = street.record("Cloe", "Ada", 2, day: day("2026-03-01"))
+  _ = street.record("Ada", "Cleo", 1, day: day("2026-04-01"))
+  _ = street.record("Ada", "Cloe", 1)
+  expect street.merge(seen(street, 0), seen(street, 2)) == 3
+  expect street.favors == dated("2026-03-01", "cb cb") + dated("2026-04-01", "bc") + undated("bc")
+  expect street.record("Cloe", "Cleo", 1) == favors("ac")[0]
+  expect street.names.values() == ["Ada", "Cleo", "Cloe"]
+}
+
+test "a merge is refused if the two have a favor between them, are one, or aren't as they were seen" {
+  var street = three_neighbors()
+  _ = street.record("Dev", "Ada", 1)
+  (before, ben, dev) = (copy street, seen(street, 1), seen(street, 3))
+  (other, refusal) = each(
+    (seen(street, 0), Refusal.favors_between),
+    (dev, Refusal.same_house),
+    (Seen { ..ben, name: "Elif" }, Refusal.moved_out),
+    (Seen { ..ben, name: "BEN" }, Refusal.moved_out),
+    (Seen { ..ben, neighbor: 4 }, Refusal.moved_out),
+  )
+  expect street.merge(dev, other) fails refusal
+  expect street.merge(other, dev) fails refusal
+  expect street == before
+}
+
+test "two names that look alike can be merged either way, even with no favors" {
+  var street = saved_with(["O'Neil", "O’Neil"]) else panic("the save was refused")
+  (stray, kept) = (seen(street, 0), seen(street, 1))
+  (from, into) = each((stray, kept), (kept, stray))
+  expect street.merge(from, into) == 0 and street.names.values() == [into.name]
+}
+
 test "a saved street is refused if a favor has no balcony" {
   expect json.try_decode<Street>(`{"names":[[0,"A"],[1,"B"]],"favors":[{"helper":0,"helped":1}]}`)
     is not none
@@ -270,6 +308,7 @@ type Step =
   | redate(row: Size, When)
   | rename(Person, Person)
   | remove(Person)
+  | merge(Person, Person)
 
 data Resident { turn: Neighbor, person: Person }
 data Model { houses: List<Resident> = [], beads: List<DatedFavor> = [] }
@@ -368,6 +407,25 @@ fn take_step(step: Step, edit street: Street, edit model: Model) {
       street.move_out(turn)
       model.houses.retain(house => house.turn != turn)
       model.beads.retain(bead => bead.helper != turn and bead.helped != turn)
+    }
+    :merge(from, to) => {
+      (lost, turn) = (model.turn(from) else return, model.turn(to) else return)
+      (stray, kept) =
+        (Seen { neighbor: lost, name: from.tidy }, Seen { neighbor: turn, name: to.tidy })
+      var beads = copy model.beads, moved = 0
+      for edit bead in beads {
+        if bead.helper == lost { (bead.helper, moved) = (turn, moved + 1) }
+        if bead.helped == lost { (bead.helped, moved) = (turn, moved + 1) }
+      }
+
+      if from == to {
+        expect street.merge(stray, kept) fails Refusal.same_house
+      } else if beads.any(bead => bead.helper == bead.helped) {
+        expect street.merge(stray, kept) fails Refusal.favors_between
+      } else {
+        expect street.merge(stray, kept) == moved
+        model = Model { houses: model.houses.filter(house => house.turn != lost), beads }
+      }
     }
   }
 }
