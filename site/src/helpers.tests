@@ -78,6 +78,10 @@ pub fn choose_months(tab: BrowserTab, first: Str, last: Str) {
   tab.click("Show them")
 }
 
+pub fn column(tab: BrowserTab, number: Int) -> Text {
+  tab.texts(css("tbody tr > :nth-child({number})")).join(" ")
+}
+
 // Opens the Diary, and reads each of its rows.
 pub fn diary(tab: BrowserTab) -> List<Text> {
   tab.click("Diary")
@@ -88,6 +92,17 @@ pub fn start_renaming(tab: BrowserTab, name: Str) {
   tab.click("Given and received")
   tab.click("Change {name}")
   tab.click("Rename")
+}
+
+pub fn start_merging(tab: BrowserTab, name: Str) {
+  tab.click("Given and received")
+  tab.click("Change {name}")
+  tab.click("Merge into another neighbor")
+}
+
+pub fn pick_to_merge_into(tab: BrowserTab, name: Str) {
+  tab.click("Into whom?")
+  tab.click(role(:option, name))
 }
 
 pub fn names(tab: BrowserTab) -> Text { tab.texts(css(".name")).join(" ") }

@@ -9,7 +9,7 @@ import ./rules/favor { DatedFavor, Day, Favor, Neighbor }
 import ./rules/favor_list
 import ./rules/lifting { lift_all }
 import ./rules/period { Period }
-import ./rules/street { Refusal, Street, Times }
+import ./rules/street { Refusal, Seen, Street, Times }
 import ./words
 
 var history = History<Street>.new(max_steps: 200)
@@ -99,6 +99,9 @@ pub fn rename(neighbor: Neighbor, known_as: Str, name: Str) {
     it.set_name(neighbor, name)
   })
 }
+
+// Returns how many favors moved, from every period.
+pub fn merge(stray: Seen, kept: Seen) -> Int { change(it => it.merge(stray, kept)) }
 
 // Returns the row's favors as they now are. As with a renaming, the names say who was meant.
 pub fn redate(row: DatedFavor, giver: Str, receiver: Str, day: Day?) -> List<DatedFavor> {

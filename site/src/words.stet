@@ -110,6 +110,14 @@ pub fn redated(to: Day?) -> Text {
   if to is none { "The date is cleared." } else { "The date is now {day(to)}." }
 }
 
+pub fn would_move(stray: Str, count: Int) -> Text {
+  "{favors(count)} would move, counting every period, and {isolated(stray)}’s house would go."
+}
+
+pub fn merged(stray: Str, kept: Str, count: Int) -> Text {
+  "Merged {isolated(stray)} into {isolated(kept)}, and {favors(count)} moved."
+}
+
 pub fn signed(number: Int) -> Text {
   if number > 0 { "+{number}" } else if number < 0 { "−{-number}" } else { "0" }
 }

@@ -1,14 +1,10 @@
 import test_tabs { BrowserTab, css, role, wait }
 import ../helpers {
-  bead_count, beads_in, choose, lift_everything, names, open_list, open_street, start_renaming,
+  bead_count, beads_in, choose, column, lift_everything, names, open_list, open_street, start_renaming,
   the_list, two_full_months,
 }
 
 with test_tabs
-
-fn column(tab: BrowserTab, number: Int) -> Text {
-  tab.texts(css("tbody tr > :nth-child({number})")).join(" ")
-}
 
 fn open_menu_of(name: Str) -> BrowserTab {
   tab = open_street()

@@ -9,8 +9,10 @@ import ../motion
 import ../rules/direction { isolated }
 import ../rules/favor { Neighbor }
 import ../rules/figures { Standing }
+import ../rules/street { Seen }
 import ../spotlight
 import ../words
+import ./merge_dialog { MergeDialog }
 import ./name_tag { NameTag }
 import ./rename_dialog { RenameDialog }
 
@@ -19,6 +21,7 @@ Row is fields.Fields
 
 pub view NeighborsTable() {
   var renaming: Row? = none
+  var merging: Seen? = none
 
   live rows = ledger.street.names.map((neighbor, name) => {
     standing = figures.standing(ledger.plan, motion.lifted, neighbor)
@@ -66,7 +69,7 @@ pub view NeighborsTable() {
         "name" => <NameTag neighbor={row.neighbor} name={row.name}/>
         "balance" => <strong class="balance">{words.signed(row.balance)}</strong>
         "all_time" => "{words.signed(row.all_time)}"
-        "actions" => <Changes row={row} on.rename={@renaming = row}/>
+        "actions" => <Changes row={row} on.rename={@renaming = row} on.merge={@merging = Seen { neighbor: row.neighbor, name: row.name }}/>
         else => "{@listing.cell_text(row, field)}"
       }
     }
@@ -75,15 +78,20 @@ pub view NeighborsTable() {
   if @renaming is some(row) {
     <RenameDialog neighbor={row.neighbor} name={row.name} on.close={@renaming = none}/>
   }
+
+  if @merging is some(stray) { <MergeDialog stray={stray} on.close={@merging = none}/> }
 }
 
-view Changes(row: Row, on.rename) {
+view Changes(row: Row, on.rename, on.merge) {
   <Menu class="ghost icon small" aria-label="Change {isolated(row.name)}">
     view label() { <Icon name={icons.ellipsis}/> }
     <MenuItem on.click={spotlight.bring_into_view(:neighbor(row.neighbor))}>
       "Show in the picture"
     </MenuItem>
     <MenuItem on.click={on.rename()}>"Rename"</MenuItem>
+    if ledger.street.names.size > 1 {
+      <MenuItem on.click={on.merge()}>"Merge into another neighbor"</MenuItem>
+    }
     <MenuItem on.click={move_out(row)}>"Remove, with their favors"</MenuItem>
   </Menu>
 }

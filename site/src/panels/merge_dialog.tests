@@ -1,0 +1,158 @@
+import test_tabs { BrowserTab, css, role }
+import ../helpers {
+  bead_count, beads_in, choose, column, diary, hang, names, open_list, open_street, period,
+  pick_to_merge_into, start_merging,
+}
+
+with test_tabs
+
+const misspelled = """
+  Ada, Ben, 2, 2026-03-01
+  Ben, Cloe, 2026-03-14
+  Cleo, Ada, 2026-03-31
+  Cleo, Dev, 2026-04-02
+  Cloe, Dev, 3, 2026-04-02
+  Dev, Cloe
+  """
+
+fn ask(tab: BrowserTab, stray: Str, kept: Str) {
+  start_merging(tab, stray)
+  pick_to_merge_into(tab, kept)
+}
+
+fn merge_in(tab: BrowserTab, stray: Str, kept: Str) {
+  ask(tab, stray, kept)
+  tab.click("Merge")
+}
+
+fn necklaces(tab: BrowserTab) -> List<Text> { tab.texts(css(".necklace-list .members")) }
+fn necklace_sizes(tab: BrowserTab) -> List<Text> { tab.texts(css(".necklace-list small")) }
+fn alerts(tab: BrowserTab) -> List<Text> { tab.texts(css("form [role=alert]")) }
+
+test "a merge counts every period, closes a necklace, and leaves the period on show" {
+  tab = open_list(misspelled)
+  choose(tab, "March 2026")
+  expect bead_count(tab) == 4 and necklaces(tab).is_empty()
+  ask(tab, "Cloe", "Cleo")
+  expect tab.is_visible("5 favors would move, counting every period, and Cloe’s house would go.")
+  tab.click("Merge")
+  expect tab.is_visible("Merged Cloe into Cleo, and 5 favors moved.")
+    and not tab.is_visible("Merge")
+  expect names(tab) == "Ada Ben Cleo Dev" and period(tab) == "March 2026" and bead_count(tab) == 4
+  expect necklaces(tab) == ["Ada → Ben → Cleo → Ada"]
+  expect necklace_sizes(tab) == ["3 beads, once around"]
+  expect column(tab, 7) == "+1 −1 +3 −3"
+}
+
+test "merged rows become one, and are the same in a second tab, after a reload and by a link" {
+  set_time_limit(2m)
+  (tab, second) = (open_list(misspelled), open_street())
+  merge_in(tab, "Cloe", "Cleo")
+  tab.click("Share")
+  link = tab.copied()?.cut('#').1 else panic("no link was copied")
+  friend = open_street(address: "/#{link}", browser: "friend")
+
+  expect_merged(tab)
+  expect_merged(second)
+  expect_merged(friend)
+  tab.reload()
+  expect_merged(tab)
+}
+
+fn expect_merged(tab: BrowserTab) {
+  expect names(tab) == "Ada Ben Cleo Dev" and period(tab) == "All time" and bead_count(tab) == 9
+  expect necklaces(tab) == ["Cleo → Dev → Cleo", "Ada → Ben → Cleo → Ada"]
+  expect necklace_sizes(tab) == ["2 beads, once around", "3 beads, once around"]
+  choose(tab, "April 2026")
+  expect diary(tab) == ["2 April 2026, Cleo, Dev, 4"] and beads_in(tab, ".strings") == "de4"
+  choose(tab, "No date")
+  expect diary(tab) == ["No date, Dev, Cleo, 1"] and beads_in(tab, ".strings") == "ed1"
+}
+
+test "one Undo brings back the houses, beads, dates and necklaces, and Redo merges them again" {
+  tab = open_list(misspelled)
+  (rows, beads) = (diary(tab), beads_in(tab, ".strings"))
+  merge_in(tab, "Cloe", "Cleo")
+  tab.click("Undo")
+  expect names(tab) == "Ada Ben Cloe Cleo Dev" and necklaces(tab) == ["Cloe → Dev → Cloe"]
+  expect rows.size == 6 and diary(tab) == rows and beads_in(tab, ".strings") == beads
+  tab.click("Redo")
+  expect_merged(tab)
+}
+
+test "whoever is kept keeps their house and turn, and the other's name brings a newcomer" {
+  tab = open_list("Cloe, Ada\nBen, Dev\nDev, Ben\nAda, Cleo")
+  merge_in(tab, "Cleo", "Cloe")
+  expect tab.is_visible("Merged Cleo into Cloe, and 1 favor moved.")
+  expect names(tab) == "Cloe Ada Ben Dev"
+  expect necklaces(tab) == ["Cloe → Ada → Cloe", "Ben → Dev → Ben"]
+
+  tab.click("Undo")
+  merge_in(tab, "Cloe", "Cleo")
+  expect names(tab) == "Ada Ben Dev Cleo"
+  expect necklaces(tab) == ["Ada → Cleo → Ada", "Ben → Dev → Ben"]
+
+  hang(tab, "Cloe", "Dev")
+  hang(tab, "Dev", "Cloe")
+  expect names(tab) == "Ada Ben Dev Cleo Cloe"
+  expect necklaces(tab) == ["Cloe → Dev → Cloe", "Ada → Cleo → Ada", "Ben → Dev → Ben"]
+}
+
+test "a full month is no obstacle to a merge" {
+  set_time_limit(2m)
+  tab = open_list(
+    "Ada, Cloe, 500, 2026-01-10\nAda, Cleo, 499, 2026-01-10\nCloe, Ben, 600, 2026-02-10"
+  )
+  merge_in(tab, "Cloe", "Cleo")
+  expect tab.is_visible("Merged Cloe into Cleo, and 1,100 favors moved.")
+  expect period(tab) == "February 2026" and beads_in(tab, ".strings") == "cd600"
+  expect diary(tab) == ["10 February 2026, Cleo, Ben, 600"]
+  choose(tab, "January 2026")
+  expect beads_in(tab, ".strings") == "ac999" and diary(tab) == ["10 January 2026, Ada, Cleo, 999"]
+}
+
+test "a merge offers everyone else, needs a pick, and changes nothing if it's canceled" {
+  tab = open_list(misspelled)
+  before = tab.stored(:local, "street")
+  start_merging(tab, "Cloe")
+  tab.click("Merge")
+  expect alerts(tab) == ["Say whom to merge them into."]
+  tab.click("Into whom?")
+  expect tab.texts(css("[role=option]")) == ["Ada", "Ben", "Cleo", "Dev"]
+  tab.click(role(:option, "Cleo"))
+  expect alerts(tab).is_empty()
+  tab.click("Cancel")
+  expect not tab.is_visible("Merge") and tab.stored(:local, "street") == before
+  tab.click("Undo")
+  expect bead_count(tab) == 0
+}
+
+test "a neighbor who lives alone has nobody to be merged into" {
+  tab = open_list("Ada, Ben")
+  tab.click("Given and received")
+  tab.click("Change Ben")
+  expect tab.is_visible("Merge into another neighbor")
+  tab.click("Remove, with their favors")
+  tab.click("Change Ada")
+  expect tab.is_visible("Rename") and not tab.is_visible("Merge into another neighbor")
+}
+
+test "two who have favors between them, in any period, are merged only once those are gone" {
+  tab = open_list("{misspelled}\nCloe, Cleo, 2, 2026-05-01\nCleo, Cloe")
+  before = tab.stored(:local, "street")
+  choose(tab, "March 2026")
+  merge_in(tab, "Cloe", "Cleo")
+  expect alerts(tab) == [
+    "Nobody can help themselves, so first remove the favors between these two. "
+      + "2 favors are in May 2026, 1 under “No date”.",
+  ]
+  expect tab.stored(:local, "street") == before
+
+  tab.click("Cancel")
+  choose(tab, "All time")
+  tab.click("Who helped whom")
+  tab.click("Remove all from Cloe to Cleo")
+  tab.click("Remove all from Cleo to Cloe")
+  merge_in(tab, "Cloe", "Cleo")
+  expect_merged(tab)
+}
