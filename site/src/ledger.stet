@@ -26,6 +26,7 @@ pub live street = @saved.value
 var chosen = @street.opening_period()
 
 pub live is_unreadable = @saved.is_unreadable
+pub live times_replaced = @replacements.value
 pub live period = @street.settle(@chosen)
 pub live plan = lift_all(@period.beads(@street.favors))
 pub live nameplates = Badge.nameplate.texts(@street.names)

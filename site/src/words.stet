@@ -118,6 +118,10 @@ pub fn merged(stray: Str, kept: Str, count: Int) -> Text {
   "Merged {isolated(stray)} into {isolated(kept)}, and {favors(count)} moved."
 }
 
+pub fn changed_meanwhile(name: Str) -> Text {
+  "{isolated(name)} has meanwhile been removed, renamed or replaced, so nothing was merged."
+}
+
 pub fn signed(number: Int) -> Text {
   if number > 0 { "+{number}" } else if number < 0 { "−{-number}" } else { "0" }
 }

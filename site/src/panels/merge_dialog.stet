@@ -11,6 +11,19 @@ import ./name_tag { NameTag }
 pub view MergeDialog(stray: Seen, on.close) {
   var picked: Seen? = none
   var problem = ""
+  var is_off = false
+  var times_replaced = ledger.times_replaced
+
+  // Once another tab has taken either away, a newcomer with the same name and turn won't do.
+  task notice_changes {
+    restart on ledger.street.names, ledger.times_replaced
+
+    if ledger.times_replaced != @times_replaced or not ledger.street.is_as_seen(stray) {
+      (@is_off, @problem) = (true, words.changed_meanwhile(stray.name))
+    } else if not @is_off and @picked is some(kept) and not ledger.street.is_as_seen(kept) {
+      (@problem, @picked) = (words.changed_meanwhile(kept.name), none)
+    }
+  }
 
   fn submit() {
     @problem = merge(stray, @picked) else ""
@@ -20,12 +33,14 @@ pub view MergeDialog(stray: Seen, on.close) {
   <Dialog aria-label="Merge {isolated(stray.name)}" on.close={on.close()}>
     <form on.submit={submit()}>
       <h2>"Merge {isolated(stray.name)} into another neighbor"</h2>
-      <NeighborField stray={stray} picked={@picked} on.pick={(@picked, @problem) = (value, "")}/>
-      <p>{words.would_move(stray.name, ledger.street.count_favors(stray.neighbor))}</p>
+      if not @is_off {
+        <NeighborField stray={stray} picked={@picked} on.pick={(@picked, @problem) = (value, "")}/>
+        <p>{words.would_move(stray.name, ledger.street.count_favors(stray.neighbor))}</p>
+      }
       if not @problem.is_empty() { <p class="danger" role="alert">{@problem}</p> }
       <footer>
         <button type="button" on.click={on.close()}>"Cancel"</button>
-        <button class="primary">"Merge"</button>
+        <button class="primary" disabled={@is_off}>"Merge"</button>
       </footer>
     </form>
   </Dialog>

@@ -1,7 +1,7 @@
 import test_tabs { BrowserTab, css, role }
 import ../helpers {
   bead_count, beads_in, choose, column, diary, hang, names, open_list, open_street, period,
-  pick_to_merge_into, start_merging,
+  pick_to_merge_into, start_merging, start_renaming,
 }
 
 with test_tabs
@@ -15,6 +15,8 @@ const misspelled = """
   Dev, Cloe
   """
 
+const favors_between = "Nobody can help themselves, so first remove the favors between these two."
+
 fn ask(tab: BrowserTab, stray: Str, kept: Str) {
   start_merging(tab, stray)
   pick_to_merge_into(tab, kept)
@@ -23,6 +25,11 @@ fn ask(tab: BrowserTab, stray: Str, kept: Str) {
 fn merge_in(tab: BrowserTab, stray: Str, kept: Str) {
   ask(tab, stray, kept)
   tab.click("Merge")
+}
+
+fn share(tab: BrowserTab) -> Text {
+  tab.click("Share")
+  "/#{tab.copied()?.cut('#').1 else panic("no link was copied")}"
 }
 
 fn necklaces(tab: BrowserTab) -> List<Text> { tab.texts(css(".necklace-list .members")) }
@@ -48,9 +55,7 @@ test "merged rows become one, and are the same in a second tab, after a reload a
   set_time_limit(2m)
   (tab, second) = (open_list(misspelled), open_street())
   merge_in(tab, "Cloe", "Cleo")
-  tab.click("Share")
-  link = tab.copied()?.cut('#').1 else panic("no link was copied")
-  friend = open_street(address: "/#{link}", browser: "friend")
+  friend = open_street(address: share(tab), browser: "friend")
 
   expect_merged(tab)
   expect_merged(second)
@@ -142,10 +147,7 @@ test "two who have favors between them, in any period, are merged only once thos
   before = tab.stored(:local, "street")
   choose(tab, "March 2026")
   merge_in(tab, "Cloe", "Cleo")
-  expect alerts(tab) == [
-    "Nobody can help themselves, so first remove the favors between these two. "
-      + "2 favors are in May 2026, 1 under “No date”.",
-  ]
+  expect alerts(tab) == ["{favors_between} 2 favors are in May 2026, 1 under “No date”."]
   expect tab.stored(:local, "street") == before
 
   tab.click("Cancel")
@@ -155,4 +157,103 @@ test "two who have favors between them, in any period, are merged only once thos
   tab.click("Remove all from Cleo to Cloe")
   merge_in(tab, "Cloe", "Cleo")
   expect_merged(tab)
+}
+
+fn remove_in(tab: BrowserTab, name: Str) {
+  tab.click("Given and received")
+  tab.click("Change {name}")
+  tab.click("Remove, with their favors")
+}
+
+fn changed(name: Str) -> List<Text> {
+  ["{name} has meanwhile been removed, renamed or replaced, so nothing was merged."]
+}
+
+test "a newcomer who takes the picked neighbor's turn gets nothing, unless they're picked anew" {
+  newcomer = each("Elif", "Cleo")
+  (tab, other) = (open_list(misspelled), open_street())
+  ask(tab, "Cloe", "Cleo")
+  remove_in(other, "Cleo")
+  hang(other, newcomer, "Ada")
+  expect alerts(tab) == changed("Cleo")
+  tab.click("Merge")
+  expect names(other) == "Ada Ben Cloe Dev {newcomer}"
+  expect column(other, 2) == "2 1 3 1 1" and column(other, 3) == "1 2 2 3 0"
+
+  pick_to_merge_into(tab, newcomer)
+  tab.click("Merge")
+  expect names(other) == "Ada Ben Dev {newcomer}"
+  expect column(other, 2) == "2 1 1 4" and column(other, 3) == "1 2 3 2"
+}
+
+test "a merge is off once another tab removes, renames or merges its neighbor, even if that's undone" {
+  set_time_limit(2m)
+  (tab, other) = (open_list(misspelled), open_street())
+  ask(tab, "Cloe", "Cleo")
+  match each("remove", "rename", "merge") {
+    "remove" => remove_in(other, "Cloe")
+    "merge" => merge_in(other, "Cloe", "Ada")
+    else => {
+      start_renaming(other, "Cloe")
+      other.type("New name", "CLOE")
+      other.click("Save")
+    }
+  }
+
+  other.click("Undo")
+  expect alerts(tab) == changed("Cloe") and tab.is_disabled("Merge")
+  expect not tab.is_visible("Into whom?") and names(tab) == "Ada Ben Cloe Cleo Dev"
+}
+
+test "a merge is off once another tab replaces the street, even with one of the same names" {
+  sender = open_street(browser: "sender")
+  sender.click("New street")
+  hang(sender, "Cloe", "Ada", times: "7")
+  hang(sender, "Ada", "Cleo")
+  tab = open_list("Cloe, Ada\nAda, Cleo")
+  ask(tab, "Cloe", "Cleo")
+  open_street(address: share(sender)).click("Replace it")
+  expect bead_count(tab) == 8 and alerts(tab) == changed("Cloe") and tab.is_disabled("Merge")
+}
+
+test "a merge stays open through another tab's entries, and takes them in" {
+  (tab, other) = (open_list(misspelled), open_street())
+  ask(tab, "Cloe", "Cleo")
+  hang(other, "Elif", "Cloe", times: "2")
+  expect tab.is_visible("7 favors would move, counting every period, and Cloe’s house would go.")
+  tab.click("Merge")
+  expect tab.is_visible("Merged Cloe into Cleo, and 7 favors moved.")
+  expect names(other) == "Ada Ben Cleo Dev Elif" and bead_count(other) == 11
+  tab.click("Undo")
+  expect names(other) == "Ada Ben Cloe Cleo Dev Elif" and bead_count(other) == 11
+}
+
+test "whatever another tab saves, heard or not, a merge never falls on other neighbors" {
+  set_time_limit(3m)
+  (houses, lost) = each(
+    (`[0,"Cloe"],[1,"Ada"]`, "Cleo"),
+    (`[0,"Cloe"],[1,"Ada"],[2,"Elif"]`, "Cleo"),
+    (`[0,"Cloe"],[1,"Ada"],[2,"CLEO"]`, "Cleo"),
+    (`[0,"Elif"],[1,"Ada"],[2,"Cleo"]`, "Cloe"),
+    (`[0,"Cleo"],[1,"Ada"],[2,"Cloe"]`, "Cloe"),
+  )
+  (save, is_heard) =
+    (`{"favors":[{"helper":0,"helped":1}],"names":[` + houses + "]}", each(true, false))
+  tab = open_list("Cloe, Ada\nAda, Cleo")
+  ask(tab, "Cloe", "Cleo")
+  tab.store(:local, "street", save, is_heard: is_heard)
+  if not is_heard { tab.click("Merge") }
+  expect alerts(tab) == changed(lost)
+  if not tab.is_disabled("Merge") { tab.click("Merge") }
+  expect tab.stored(:local, "street") == save
+}
+
+test "a favor between the two that this tab hasn't heard of stops the merge too" {
+  save = `{"favors":[{"helper":2,"helped":0}],"names":[[0,"Cloe"],[1,"Ada"],[2,"Cleo"]]}`
+  tab = open_list("Cloe, Ada\nAda, Cleo")
+  ask(tab, "Cloe", "Cleo")
+  tab.store(:local, "street", save, is_heard: false)
+  tab.click("Merge")
+  expect alerts(tab) == ["{favors_between} 1 favor is under “No date”."]
+  expect tab.stored(:local, "street") == save
 }
