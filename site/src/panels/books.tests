@@ -1,7 +1,7 @@
 import test_tabs { BrowserTab, css, role, wait }
 import ../helpers {
-  bead_count, beads_in, choose, column, lift_everything, names, open_list, open_street, start_renaming,
-  the_list, two_full_months,
+  bead_count, beads_in, choose, column, lift_everything, names, open_list, open_street,
+  start_renaming, the_list, two_full_months,
 }
 
 with test_tabs
@@ -116,7 +116,9 @@ test "a neighbor can be renamed, but not to another's name" {
   tab.click("Rename")
   tab.type("New name", "ada")
   tab.click("Save")
-  expect tab.is_visible("Another neighbor has that name.")
+  expect tab.is_visible(
+    "Another neighbor has that name. To join the two, use “Merge into another neighbor”."
+  )
   tab.type("New name", "Benny")
   tab.click("Save")
   expect names(tab).starts_with("Ada Benny Cleo") and bead_count(tab) == 62

@@ -159,6 +159,15 @@ test "two who have favors between them, in any period, are merged only once thos
   expect_merged(tab)
 }
 
+test "renaming to a name that's taken is refused, and points to merging" {
+  tab = open_list(misspelled)
+  start_renaming(tab, "Cloe")
+  tab.type("New name", "cleo")
+  tab.click("Save")
+  expect tab.has_text(css("form [role=alert]"), "use “Merge into another neighbor”")
+  expect names(tab) == "Ada Ben Cloe Cleo Dev"
+}
+
 fn remove_in(tab: BrowserTab, name: Str) {
   tab.click("Given and received")
   tab.click("Change {name}")

@@ -69,7 +69,11 @@ pub view NeighborsTable() {
         "name" => <NameTag neighbor={row.neighbor} name={row.name}/>
         "balance" => <strong class="balance">{words.signed(row.balance)}</strong>
         "all_time" => "{words.signed(row.all_time)}"
-        "actions" => <Changes row={row} on.rename={@renaming = row} on.merge={@merging = Seen { neighbor: row.neighbor, name: row.name }}/>
+        "actions" => <Changes
+          row={row}
+          on.rename={@renaming = row}
+          on.merge={@merging = Seen { neighbor: row.neighbor, name: row.name }}
+        />
         else => "{@listing.cell_text(row, field)}"
       }
     }

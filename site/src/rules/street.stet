@@ -15,7 +15,7 @@ pub type Times = Int where 1 <= it <= max_beads
 pub table Refusal | message: Str {
   no_name         | "A neighbor needs a name."
   long_name       | "A name can have up to 20 characters."
-  name_taken      | "Another neighbor has that name."
+  name_taken      | "Another neighbor has that name. To join the two, use “Merge into another neighbor”."
   moved_out       | "That neighbor no longer lives here."
   gone            | "Those favors are no longer here as they were."
   same_neighbor   | "A favor takes two different neighbors."
