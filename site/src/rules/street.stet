@@ -417,6 +417,45 @@ pub fn Street.is_as_seen(self, seen: Seen) -> Bool { @names.get(seen.neighbor) =
 
 // Gives one neighbor's favors to another and takes their house away. Returns how many favors moved.
 pub fn Street.merge(edit self, stray: Seen, kept: Seen) -> Int fails Refusal {
+  spec gone = stray.neighbor
+  spec heir = kept.neighbor
+  claim succeeds
+    == ((old @names).get(gone) == stray.name
+      and (old @names).get(heir) == kept.name
+      and gone != heir
+      and (old self).is_bare(Favor { helper: gone, helped: heir }, :all_time)
+      and (old self).is_bare(Favor { helper: heir, helped: gone }, :all_time))
+  claim if fails { identical(self, old self) } else { result == (old self).count_favors(gone) }
+
+  // Each favor keeps its date, and changes hands only where it was the stray's.
+  claim if succeeds {
+    every i, favor in old @favors {
+      @favors[i].day == favor.day
+        and @favors[i].helper == (if favor.helper == gone { heir } else { favor.helper })
+        and @favors[i].helped == (if favor.helped == gone { heir } else { favor.helped })
+    }
+  }
+
+  // One house goes, and everyone else keeps their name, their turn and their place in the row.
+  claim if succeeds {
+    @names.keys() == (old @names).keys().filter(other => other != gone)
+  }
+
+  claim every other: Neighbor {
+    other == gone or @names.get(other) == (old @names).get(other)
+  }
+
+  // No period gains or loses a favor, and no bystander's figures change in any of them.
+  claim every during: Period { during.count(@favors) == during.count(old @favors) }
+  claim every during: Period {
+    every other: Neighbor {
+      if other != gone and other != heir {
+        @gave(other, during) == (old self).gave(other, during)
+          and @received(other, during) == (old self).received(other, during)
+      }
+    }
+  }
+
   (from, into) = (stray.neighbor, kept.neighbor)
   if not (@is_as_seen(stray) and @is_as_seen(kept)) { fail Refusal.moved_out }
   if from == into { fail Refusal.same_house }
@@ -428,8 +467,17 @@ pub fn Street.merge(edit self, stray: Seen, kept: Seen) -> Int fails Refusal {
   moved
 }
 
-// Those that they gave and those that they received, in every period.
+spec fn Street.gave(self, neighbor: Neighbor, during: Period) -> Int {
+  @favors.count(favor => favor.helper == neighbor and during.covers(favor.day))
+}
+
+spec fn Street.received(self, neighbor: Neighbor, during: Period) -> Int {
+  @favors.count(favor => favor.helped == neighbor and during.covers(favor.day))
+}
+
 pub fn Street.count_favors(self, neighbor: Neighbor) -> Int {
+  claim result == @gave(neighbor, :all_time) + @received(neighbor, :all_time)
+
   @favors.count(favor => favor.bead().involves(neighbor))
 }
 
