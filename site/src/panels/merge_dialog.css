@@ -1,0 +1,2 @@
+.field { display: grid; gap: 0.375rem; }
+p { margin: 0; }
