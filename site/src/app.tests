@@ -132,6 +132,33 @@ test "no name changes how the words around it read, anywhere on the page" {
   expect names(tab) == "Ben Cleo"
 }
 
+test "no name changes how the words around it read, in a merge or its refusals" {
+  set_time_limit(3m)
+  name = each("\u{202e}Ada", "\u{2069}\u{202e}Ada", "Ada\u{2067}", "ש", "A\u{1c}ש", "٣")
+  tab = open_list("{name}, Ben\nBen, {name}2\n{name}3, Ben")
+
+  always(
+    () => all_reads_forward(tab),
+    () => {
+      tab.click("Given and received")
+      tab.click(css("tbody tr:first-child button"))
+      tab.click("Merge into another neighbor")
+      tab.click("Into whom?")
+      tab.click(css("[role=option]:last-child"))
+      other = open_street()
+      other.click("Given and received")
+      other.click(css("tbody tr:last-child button"))
+      other.click("Remove, with their favors")
+      expect tab.has_text(css("form [role=alert]"), "has meanwhile been removed")
+
+      tab.click("Into whom?")
+      tab.click(css("[role=option]:last-child"))
+      tab.click("Merge")
+    },
+  )
+  expect tab.count(css(".house")) == 2 and bead_count(tab) == 2
+}
+
 test "the page fits a phone, with a picture that's taller than it's wide" {
   tab = open_street()
   tab.resize(360, 740)

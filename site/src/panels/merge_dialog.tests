@@ -266,3 +266,16 @@ test "a favor between the two that this tab hasn't heard of stops the merge too"
   expect alerts(tab) == ["{favors_between} 1 favor is under “No date”."]
   expect tab.stored(:local, "street") == save
 }
+
+test "the fullest street can be merged, with its last house in reach on a phone" {
+  set_time_limit(3m)
+  lines = List.filled_by(
+    1000,
+    i => "No. {i % 24}, No. {(i + 2 + i / 24 % 21) % 24}, 5, 2026-0{1 + i / 199}-01",
+  )
+  tab = open_list(lines.join("\n"))
+  tab.resize(360, 740)
+  merge_in(tab, "No. 0", "No. 23")
+  expect tab.is_visible("Merged No. 0 into No. 23, and 420 favors moved.")
+  expect tab.count(css(".house")) == 23 and period(tab) == "June 2026" and bead_count(tab) == 25
+}
