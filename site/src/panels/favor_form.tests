@@ -73,7 +73,9 @@ test "O'Neil has one house, whether a laptop or a phone typed the name" {
   helpers.start_renaming(tab, "Ben")
   tab.type("New name", "OʼNeil")
   tab.click("Save")
-  expect tab.is_visible("Another neighbor has that name.")
+  expect tab.is_visible(
+    "Another neighbor has that name. To join the two, use “Merge into another neighbor”."
+  )
 }
 
 test "a neighbor is suggested and found, whichever apostrophe is typed" {
