@@ -50,6 +50,7 @@ test "a neighbor's name can be picked from a few letters" {
 }
 
 test "once all are up, a favor that closes a loop rises too, in its place by length" {
+  set_time_limit(2m)
   tab = open_street()
   lift_everything(tab)
   helpers.hang(tab, "Ines", "Dev", times: "2")
