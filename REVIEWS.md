@@ -74,3 +74,63 @@ I saw each of these. They may be deliberate, but could hurt someone.
   `street.unread`, which the page gives no way to reach.
 - **Curling can hide beads on an uncrowded street.** With six pairs of neighbors and four long strings
   of 6, as in the dates ticket's case 8, 4 of the 30 beads have their middle inside another.
+
+## 2027-01-08, a second look, of commit dcbe7fb
+
+The code is the same, so the four bugs above stand, and I looked elsewhere. I drove the release build
+in headless Chromium. "The list" is the one in TICKET.md, and each case begins with a new street.
+
+- 260 random steps in two tabs, with the animation on: lifting, the slider, curling, resizing, the
+  spotlight, periods, corrections and Undo. After each, both pictures had just the saved favors of
+  their periods, bead for bead, and nothing was logged.
+- The tables' sorting, search and pages, name suggestions, double clicks, Ctrl+Z in fields and
+  dialogs, "Several months", and impossible dates in the Diary's dialog.
+- Links that arrive over a dialog or another link, Back, blocked storage, and a save with no dates.
+- Some 50 more odd lines, and 39 streets of random Unicode names, which all survived a reload and a link.
+- A phone's screen by touch, and pictures of 2 to 24 houses, straight and curled. A period with 999
+  favors lifted its 276 necklaces in ten seconds.
+
+I found two small bugs. Neither loses a saved favor.
+
+### Bugs, worst first
+
+**5. "Several months" takes a year of two digits, and then says that there are no favors.**
+
+- Input: paste the list. In "Several months", type March `26` and April `26`, and press "Show them".
+- Right: it's refused, since no favor can be dated before 2000, or else it shows the 8 favors of March
+  and April 2026.
+- Seen: the period becomes "March 26 to April 26", the picture is bare, and the caption is "No favors
+  hang from March 26 to April 26." It means the year 26. Read as 2026, or as days, it's false.
+
+**6. A link is dropped without a word if the page is already asking to replace the street.**
+
+- Input: paste the list, and press "New street" or pick an example. Leave the question open, and go to
+  a sound link to another street in the same tab, as from the address bar.
+- Right: the page asks "Open the street in this link?", as it does over "Paste a list" or over another
+  link's question. README.md says that a link replaces the street, after asking.
+- Seen: the open question goes, none takes its place, and the link is erased from the address. The
+  old street stays on show with no message, as if it were the link's.
+
+### For the owner to decide
+
+I saw each of these. They may be deliberate, but could hurt someone.
+
+- **Undo doesn't say what it took, even outside the period.** Paste the list, and then
+  `Ada, Dev, 40, 2026-05-01`. Choose March 2026 and press Undo, as if to go back to All time. No word
+  on the page changes, but the 40 favors are gone, and the next change ends Redo.
+- **In a sorted table, "One more" passes to other strings.** Paste `Ada, Ben, 1` / `Cleo, Dev, 2` /
+  `Uma, Vic, 2`, and sort by "Favors". Click Ada's "One more" four times, a second or so apart, without
+  moving the pointer. The rows change places, so Ada gains 2, and Cleo and Uma gain 1 each, unannounced.
+- **"When?" keeps the day on which the tab was opened.** With the clock moved on 30 days and the field
+  untouched, a favor was dated the month before. On All time, the page says only "Uma helped Vic once."
+- **Curly quotes, which a phone may type, aren't quotes in a list.** `“Ada”, “Ben”, 3` / `Ben, Ada`
+  makes four houses and no necklace. `“Li, Jo”, 3` hangs 3 favors from `“Li` to `Jo”`. Both are read
+  rightly with straight quotes.
+- **Two entries on one line become two names,** much as in bug 3. `Ada, Ben, 3; Cleo, Dev, 2` is one
+  favor from "Ada, Ben, 3" to "Cleo, Dev, 2".
+- **Taking the question's advice loses the link.** It says to use Share first, which takes "Keep mine".
+  That erases the link from the address and the tab's history, so it has to be found again.
+- **"Search by name" searches the counts too,** which matters where people go by house numbers. With
+  `Ben, 12, 1` / `Cleo, Dev, 12`, a search for 12 lists both rows, in "Who helped whom" and the Diary.
+- **On a curled street, a necklace can cover a name.** Paste `Christopher, Ben, 12` /
+  `Ben, Christopher, 12`, lift and curl, in a wide window. The beads run through "Christopher".
