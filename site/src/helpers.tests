@@ -129,3 +129,9 @@ pub fn reads_forward(line: Str) -> Bool {
 
   open_isolates == 0
 }
+
+// Presses keys such as "0 4 right backspace" in a date field, which begins with the month.
+pub fn press_keys(tab: BrowserTab, field: Str, keys: Str) {
+  tab.focus(field)
+  for key in keys.words() { tab.press(key) }
+}

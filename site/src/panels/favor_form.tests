@@ -141,3 +141,23 @@ test "a half-erased date, or a year of two digits, isn't taken for no date" {
   helpers.hang(tab, "Ada", "Jun")
   expect bead_count(tab) == 63
 }
+
+const bad_date =
+  "That date is unfinished, or isn’t on the calendar. Correct it, or empty it for no date."
+
+test "31 April is refused until it's corrected, though it was typed before the names" {
+  set_time_limit(2m)
+  tab = open_street()
+  tab.click("New street")
+  helpers.press_keys(tab, "When?", "0 4 3 1 2 0 2 6")
+  tab.click("Who helped?")
+  helpers.hang(tab, "Uma", "Vic")
+  expect names(tab) == "" and tab.texts(css("form [role=alert]")) == [bad_date]
+  tab.click("Hang it up")
+  expect names(tab) == "" and tab.texts(css("form [role=alert]")) == [bad_date]
+  expect (tab.value("Who helped?"), tab.value("Helped whom?")) == ("Uma", "Vic")
+
+  helpers.press_keys(tab, "When?", "0 4 3 0")
+  tab.click("Hang it up")
+  expect helpers.diary(tab) == ["30 April 2026, Uma, Vic, 1"]
+}
