@@ -195,3 +195,68 @@ test "the page survives someone who clicks and types at random" {
   wait(3s)
   tab.run_random_steps(80)
 }
+
+const far_date = "A date has to be from 2000 to 2099."
+
+// The keys that put each kind of mistake in a date field, and why it's refused.
+fn mistyped_date() -> (Str, Str) {
+  each(
+    ("0 4 3 1 2 0 2 6", helpers.bad_date),
+    ("0 2 2 9 2 0 2 6", helpers.bad_date),
+    ("backspace", helpers.bad_date),
+    ("backspace right backspace", helpers.bad_date),
+    ("0 3 1 4 2 6", far_date),
+    ("0 3 1 4 2 0 2 6 6", far_date),
+  )
+}
+
+// The two ways out of a mistake, and the day that each asks for.
+const mended = ("0 4 3 0 2 0 2 6", "30 April 2026")
+const emptied = ("backspace right backspace right backspace", "No date")
+
+test "whatever is clicked after a mistyped date, a favor gets only the day that's then asked for" {
+  set_time_limit(5m)
+  (mistake, reason) = mistyped_date()
+  (clicked, (keys, day)) = each(
+    ("Who helped?", mended),
+    ("Who helped?", emptied),
+    ("Diary", mended),
+    ("Curl the street", emptied),
+  )
+  tab = open_street()
+  tab.click("New street")
+  helpers.press_keys(tab, "When?", mistake)
+  tab.click(clicked)
+  helpers.hang(tab, "Uma", "Vic")
+  for _ in 0..2 {
+    expect names(tab) == "" and tab.texts(css("form [role=alert]")) == [reason]
+    expect (tab.value("Who helped?"), tab.value("Helped whom?")) == ("Uma", "Vic")
+    tab.click("Given and received")
+    tab.click("Hang it up")
+  }
+
+  helpers.press_keys(tab, "When?", keys)
+  tab.click("Hang it up")
+  expect helpers.diary(tab) == ["{day}, Uma, Vic, 1"]
+}
+
+test "whatever is clicked after a mistyped date, a row gets only the day that's then asked for" {
+  set_time_limit(5m)
+  (mistake, reason) = mistyped_date()
+  (keys, day) = each(mended, emptied)
+  tab = open_list("Uma, Vic, 2026-03-01")
+  before = tab.stored(:local, "street")
+  tab.click("Diary")
+  tab.click("Change the date from Uma to Vic, 1 March 2026")
+  helpers.press_keys(tab, "New date", mistake)
+  for clicked in ["Dismiss", css("dialog h2")] {
+    tab.click(clicked)
+    tab.click("Save")
+    expect tab.stored(:local, "street") == before
+    expect tab.texts(css("form [role=alert]")) == [reason]
+  }
+
+  helpers.press_keys(tab, "New date", keys)
+  tab.click("Save")
+  expect helpers.diary(tab) == ["{day}, Uma, Vic, 1"]
+}

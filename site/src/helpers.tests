@@ -135,3 +135,6 @@ pub fn press_keys(tab: BrowserTab, field: Str, keys: Str) {
   tab.focus(field)
   for key in keys.words() { tab.press(key) }
 }
+
+pub const bad_date =
+  "That date is unfinished, or isn’t on the calendar. Correct it, or empty it for no date."

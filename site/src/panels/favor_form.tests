@@ -1,7 +1,7 @@
 import json
 import test_tabs { BrowserTab, css, open_blank_tab, role, wait }
 import ../helpers {
-  bead_count, beads_in, caption, lift_everything, names, necklace, open_list, open_street,
+  bad_date, bead_count, beads_in, caption, lift_everything, names, necklace, open_list, open_street,
 }
 import ../rules/street { Street }
 
@@ -141,9 +141,6 @@ test "a half-erased date, or a year of two digits, isn't taken for no date" {
   helpers.hang(tab, "Ada", "Jun")
   expect bead_count(tab) == 63
 }
-
-const bad_date =
-  "That date is unfinished, or isn’t on the calendar. Correct it, or empty it for no date."
 
 test "31 April is refused until it's corrected, though it was typed before the names" {
   set_time_limit(2m)
