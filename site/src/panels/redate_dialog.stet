@@ -1,18 +1,20 @@
 // Changes, gives or clears the date of one of the Diary's rows.
-import time
 import widgets/dialog { Dialog }
 import ../ledger
-import ../rules/favor { DatedFavor }
-import ../rules/street { day_of }
+import ../rules/favor { DatedFavor, Day }
 import ../words
+import ./date_field { DateField, entered_day }
 import ./news
 
 pub view RedateDialog(row: DatedFavor, giver: Str, receiver: Str, on.close) {
-  var typed: time.Date? = row.day
   var problem = ""
 
-  fn save(entered: time.Date?) {
-    moved = ledger.redate(row, giver, receiver, day_of(entered)) catch refusal {
+  fn submit() {
+    save(entered_day("new-date")) catch refusal { @problem = refusal.message }
+  }
+
+  fn save(day: Day?) {
+    moved = ledger.redate(row, giver, receiver, day) catch refusal {
       @problem = refusal.message
       return
     }
@@ -22,9 +24,9 @@ pub view RedateDialog(row: DatedFavor, giver: Str, receiver: Str, on.close) {
   }
 
   <Dialog aria-label="Change a date" on.close={on.close()}>
-    <form on.submit={save(@typed)} on.input={@problem = ""}>
+    <form novalidate on.submit={submit()} on.input={@problem = ""}>
       <h2>"Favors {words.between(giver, receiver)}"</h2>
-      <label>"New date" <input type="date" autofocus value={edit @typed}/></label>
+      <label>"New date" <DateField id="new-date" start={row.day} autofocus/></label>
       if not @problem.is_empty() { <p class="danger" role="alert">{@problem}</p> }
       <footer>
         if row.day is not none {

@@ -21,6 +21,7 @@ pub table Refusal | message: Str {
   same_neighbor   | "A favor takes two different neighbors."
   same_house      | "A merge takes two different neighbors."
   favors_between  | "Nobody can help themselves, so first remove the favors between these two."
+  bad_day         | "That date is unfinished, or isn’t on the calendar. Correct it, or empty it for no date."
   far_day         | "A date has to be from 2000 to 2099."
   no_house        | "The street has room for 24 neighbors."
   no_beads        | "The street has room for 5,000 favors."
@@ -491,13 +492,22 @@ fn remove_house(edit names: Map<Neighbor, Text>, neighbor: Neighbor) {
   names.retain((other, _) => other != neighbor)
 }
 
-// A date field may be empty, or have any year.
-pub fn day_of(entered: time.Date?) -> Day? fails Refusal {
-  claim succeeds == (if entered is some(date) { 2000 <= date.year <= 2099 })
-  claim if succeeds { result == entered }
+// Reads a date field. A browser gives no text for a date that's half typed or impossible, and says
+// so by `is_garbled`.
+pub fn day_in(text: Str, is_garbled: Bool) -> Day? fails Refusal {
+  spec is_empty = text.is_empty() and not is_garbled
+  spec is_day = not is_garbled and time.Date.parse(text) is some(date) and 2000 <= date.year <= 2099
+  claim succeeds == (is_empty or is_day)
+  claim if succeeds and is_day { result == time.Date.parse(text) }
 
-  date = try entered
-  some(Day.of(date) else fail Refusal.far_day)
+  // No mistake passes for no date.
+  claim if succeeds { (result is none) == is_empty }
+
+  if is_garbled { fail Refusal.bad_day }
+  if text.is_empty() { return none }
+
+  // A field takes a year of five digits, which doesn't parse.
+  some(Day.of(time.Date.parse(text) else fail Refusal.far_day) else fail Refusal.far_day)
 }
 
 fn tidy_name(typed: Str) -> Text fails Refusal {
