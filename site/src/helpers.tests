@@ -1,5 +1,8 @@
 import test_tabs { BoundingBox, BrowserTab, css, open_blank_tab, role, wait }
 import ./layout/point { Point }
+import ./rules/favor_list
+import ./rules/link
+import ./rules/street { Street }
 
 // Opens the page with few frames, which makes waiting for the necklaces cheap.
 pub fn open_street(address: Str = "/", browser: Str = "tab") -> BrowserTab {
@@ -52,6 +55,13 @@ pub fn paste_list(tab: BrowserTab, list: Str) {
   tab.click("Hang them up")
 }
 
+// Opens a tab at a link that was made from this list, and lets it replace someone's own street.
+pub fn open_link_to(list: Str) -> BrowserTab {
+  tab = open_street(address: "/#street={link.write(favor_list.add_to(Street(), list))}")
+  tab.click("Replace it")
+  tab
+}
+
 pub const the_list = """
   Ada, Ben, 2, 2026-03-01
   Ben, Cleo, 2026-03-14
@@ -98,6 +108,12 @@ pub fn start_merging(tab: BrowserTab, name: Str) {
   tab.click("Given and received")
   tab.click("Change {name}")
   tab.click("Merge into another neighbor")
+}
+
+pub fn remove_in(tab: BrowserTab, name: Str) {
+  tab.click("Given and received")
+  tab.click("Change {name}")
+  tab.click("Remove, with their favors")
 }
 
 pub fn pick_to_merge_into(tab: BrowserTab, name: Str) {

@@ -187,3 +187,20 @@ test "whatever another tab saves, a renaming falls on its own neighbor or on nob
     none => expect tab.stored(:local, "street") == save
   }
 }
+
+test "a renaming closes when another tab opens a street that has its own Ada" {
+  tab = open_list("Ada, Ben, 2\nCleo, Ada")
+  start_renaming(tab, "Ada")
+  tab.type("New name", "Adele")
+  _ = helpers.open_link_to("Ada, Uma, 7")
+  expect not tab.is_visible("New name") and names(tab) == "Ada Uma"
+}
+
+test "a neighbor's menu closes when another tab opens a street that has someone in their turn" {
+  tab = open_list("Ada, Ben, 2\nCleo, Ada")
+  tab.click("Given and received")
+  tab.click("Change Cleo")
+  expect tab.count(role(:menuitem)) == 4
+  _ = helpers.open_link_to("Vic, Uma\nXi, Uma, 9")
+  expect tab.count(role(:menuitem)) == 0 and names(tab) == "Vic Uma Xi" and bead_count(tab) == 10
+}

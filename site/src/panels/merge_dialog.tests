@@ -1,7 +1,7 @@
 import test_tabs { BrowserTab, css, role }
 import ../helpers {
   bead_count, beads_in, choose, column, diary, hang, names, open_list, open_street, period,
-  pick_to_merge_into, start_merging, start_renaming,
+  pick_to_merge_into, remove_in, start_merging, start_renaming,
 }
 
 with test_tabs
@@ -166,12 +166,6 @@ test "renaming to a name that's taken is refused, and points to merging" {
   tab.click("Save")
   expect tab.has_text(css("form [role=alert]"), "use “Merge into another neighbor”")
   expect names(tab) == "Ada Ben Cloe Cleo Dev"
-}
-
-fn remove_in(tab: BrowserTab, name: Str) {
-  tab.click("Given and received")
-  tab.click("Change {name}")
-  tab.click("Remove, with their favors")
 }
 
 fn changed(name: Str) -> List<Text> {

@@ -92,3 +92,36 @@ test "whatever another tab saves, a new date never falls on other favors" {
   expect tab.is_visible("Those favors are no longer here as they were.")
   expect tab.stored(:local, "street") == other
 }
+
+const gone = "Those favors are no longer here as they were."
+
+test "a new date doesn't fall on the same row of another tab's new street" {
+  (tab, other) = (open_list("Ada, Ben, 2, 2026-03-01"), open_street())
+  start(tab, "from Ada to Ben, 1 March 2026")
+  other.click("New street")
+  other.click("Replace it")
+  helpers.paste_list(other, "Ada, Ben, 7, 2026-03-01\nUma, Vic")
+  save(tab, "2026-05-05")
+  expect diary(other) == ["1 March 2026, Ada, Ben, 7", "No date, Uma, Vic, 1"]
+  expect tab.is_visible(gone)
+}
+
+test "a new date takes in a pasted row, unless its own or a neighbor was removed first" {
+  (tab, other) = (open_list("Ada, Ben, 2, 2026-03-01"), open_street())
+  start(tab, "from Ada to Ben, 1 March 2026")
+  removed = each("nothing", "Ben", "the row")
+  if removed == "Ben" { helpers.remove_in(other, "Ben") }
+  if removed == "the row" { other.click("Remove all from Ada to Ben") }
+  helpers.paste_list(other, "Ada, Ben, 7, 2026-03-01")
+  save(tab, "2026-05-05")
+  if removed == "nothing" {
+    expect diary(other) == ["5 May 2026, Ada, Ben, 9"]
+    return
+  }
+
+  expect diary(other) == ["1 March 2026, Ada, Ben, 7"] and tab.is_visible(gone)
+  tab.click("Cancel")
+  start(tab, "from Ada to Ben, 1 March 2026")
+  save(tab, "2026-05-05")
+  expect diary(other) == ["5 May 2026, Ada, Ben, 7"]
+}
