@@ -1,4 +1,5 @@
-import test_tabs { open_blank_tab, wait }
+import json
+import test_tabs { BrowserTab, open_blank_tab, wait }
 import ./helpers { bead_count, hang, names, open_street }
 
 with test_tabs
@@ -153,4 +154,164 @@ test "coming back to a tab keeps its Undo, and changes that couldn't be saved" {
   expect names(tab).ends_with("Ines Jun Kai")
   tab.click("Undo")
   expect names(tab).ends_with("Ines Jun")
+}
+
+// Every way to correct something about Ben.
+type Correction =
+  | new_date
+  | no_date
+  | renaming
+  | merge_away
+  | merge_into
+  | menu_rename
+  | menu_merge
+  | menu_remove
+
+const ours = "Ada, Ben, 2, 2026-03-01\nAda, Cleo"
+const namesakes = "Ada, Ben, 7, 2026-03-01\nAda, Cleo, 3"
+
+fn Correction.begin(self, tab: BrowserTab) {
+  match self {
+    :new_date | :no_date => {
+      tab.click("Diary")
+      tab.click("Change the date from Ada to Ben, 1 March 2026")
+    }
+    :renaming => helpers.start_renaming(tab, "Ben")
+    :merge_away | :merge_into => {
+      (stray, kept) = if self == :merge_away { ("Ben", "Cleo") } else { ("Cleo", "Ben") }
+      helpers.start_merging(tab, stray)
+      helpers.pick_to_merge_into(tab, kept)
+    }
+    :menu_rename | :menu_merge | :menu_remove => {
+      tab.click("Given and received")
+      tab.click("Change Ben")
+    }
+  }
+}
+
+fn click_if_offered(tab: BrowserTab, button: Str) {
+  if tab.is_visible(button) and tab.is_enabled(button) { tab.click(button) }
+}
+
+// Goes as far as the page allows.
+fn Correction.confirm(self, tab: BrowserTab) {
+  match self {
+    :no_date => click_if_offered(tab, "Clear the date")
+    :menu_rename => click_if_offered(tab, "Rename")
+    :menu_remove => click_if_offered(tab, "Remove, with their favors")
+    :menu_merge => {
+      click_if_offered(tab, "Merge into another neighbor")
+      if tab.is_visible("Into whom?") { helpers.pick_to_merge_into(tab, "Cleo") }
+    }
+    else => {}
+  }
+
+  if tab.is_visible("New date") { tab.type("New date", "2026-05-05") }
+  if tab.is_visible("New name") { tab.type("New name", "Benny") }
+  click_if_offered(tab, "Save")
+  click_if_offered(tab, "Merge")
+}
+
+// What another tab does meanwhile, and whether Ben is still the same neighbor afterward.
+table Upset          | keeps_ben: Bool {
+  entry              | true
+  undone_entry       | true
+  new_street         | false
+  link               | false
+  undone_replacement | false
+  redone_replacement | false
+  stranger           | false
+  namesake           | false
+}
+
+// This skips the example, which is slow to draw.
+fn open_saved(list: Str) -> BrowserTab {
+  tab = open_blank_tab()
+  tab.set_frame_rate(5)
+  tab.store(:local, "street", json.encode(favor_list.add_to(Street(), list)))
+  tab.visit("/")
+  tab
+}
+
+// Saves our street, and returns a tab that's ready to do this to it.
+fn Upset.prepare(self) -> BrowserTab {
+  match self {
+    :undone_replacement => {
+      open_saved(namesakes).close()
+      helpers.open_link_to(ours)
+    }
+    :redone_replacement => {
+      open_saved(ours).close()
+      other = helpers.open_link_to(namesakes)
+      other.click("Undo")
+      other
+    }
+    else => open_saved(ours)
+  }
+}
+
+fn Upset.happen(self, other: BrowserTab) {
+  match self {
+    :entry | :undone_entry => {
+      helpers.paste_list(other, namesakes)
+      if self == :undone_entry { other.click("Undo") }
+    }
+    :new_street => {
+      other.click("New street")
+      other.click("Replace it")
+      helpers.paste_list(other, namesakes)
+    }
+    :link => _ = helpers.open_link_to(namesakes)
+    :undone_replacement => other.click("Undo")
+    :redone_replacement => other.click("Redo")
+    :stranger | :namesake => {
+      helpers.remove_in(other, "Ben")
+      helpers.paste_list(other, "Ada, {if self == :stranger { "Xi" } else { "Ben" }}, 2026-03-01")
+    }
+  }
+}
+
+// Gives a tab in a browser of its own all that `other` has saved, as if it had been frozen.
+fn save_unheard(other: BrowserTab, frozen: BrowserTab) {
+  for key in other.stored_keys(:local) {
+    frozen.store(:local, key, other.stored(:local, key), is_heard: false)
+  }
+}
+
+fn open_frozen_copy(other: BrowserTab) -> BrowserTab {
+  frozen = open_blank_tab(browser: "frozen")
+  frozen.set_frame_rate(5)
+  save_unheard(other, frozen)
+  frozen.visit("/")
+  frozen
+}
+
+test "whatever another tab does, an open correction is made just if its neighbor is still there" {
+  set_time_limit(10m)
+  (correction, upset) = (each(Correction.all), each(Upset.all))
+
+  // A frozen tab can't tell a namesake from the neighbor who was removed, as README.md says.
+  is_frozen = upset != :namesake and each(false, true)
+  other = upset.prepare()
+  tab = if is_frozen { open_frozen_copy(other) } else { open_street() }
+  correction.begin(tab)
+  upset.happen(other)
+  if is_frozen { save_unheard(other, tab) }
+
+  theirs = other.stored(:local, "street")
+  correction.confirm(tab)
+  expect (tab.stored(:local, "street") != theirs) == upset.keeps_ben
+}
+
+test "after a save that this tab never heard of, a string's buttons work just if it's still there" {
+  set_time_limit(5m)
+  button = each("One more", "One fewer", "Remove all")
+  upset = each(Upset.all.filter(each => each != :namesake))
+  other = upset.prepare()
+  tab = open_frozen_copy(other)
+  upset.happen(other)
+  save_unheard(other, tab)
+
+  tab.click("{button} from Ada to Ben")
+  expect (tab.stored(:local, "street") != other.stored(:local, "street")) == upset.keeps_ben
 }
