@@ -10,9 +10,14 @@ import ./rules/favor_list
 import ./rules/lifting { lift_all }
 import ./rules/period { Period }
 import ./rules/street { Refusal, Seen, Street, Times }
+import ./rules/target { Target }
 import ./words
 
-var history = History<Street>.new(max_steps: 200)
+// Two versions have the same `lineage` unless the street was replaced between them.
+data Version { street: Street, lineage: Int }
+
+var history = History<Version>.new(max_steps: 200)
+var lineage = 0
 
 // Undoing after another tab has saved would erase that tab's work.
 live saved =
@@ -22,11 +27,14 @@ live saved =
 live replacements =
   storage.slot("replacements", u32(0), shows_notice: false, on.outside_change: start_over())
 
+// This counts the replacements that were undone or redone, which leave each tab's period alone.
+live reversals = storage.slot("reversals", u32(0), shows_notice: false)
+
 pub live street = @saved.value
 var chosen = @street.opening_period()
 
 pub live is_unreadable = @saved.is_unreadable
-pub live times_replaced = @replacements.value
+pub live times_replaced = @replacements.value +% @reversals.value
 pub live period = @street.settle(@chosen)
 pub live plan = lift_all(@period.beads(@street.favors))
 pub live nameplates = Badge.nameplate.texts(@street.names)
@@ -38,9 +46,14 @@ pub live can_redo = @history.can_redo()
 task catch_up {
   loop {
     await Window.wait_for(["visibilitychange", "pageshow"])
-    @saved.read_again()
-    @replacements.read_again()
+    read_again()
   }
+}
+
+fn read_again() {
+  @saved.read_again()
+  @replacements.read_again()
+  @reversals.read_again()
 }
 
 // A period that was outgrown doesn't come back by itself, as after an Undo.
@@ -76,62 +89,94 @@ pub fn record_list(list: Str) -> List<DatedFavor> {
 
 pub fn replace_with(other: Street) {
   change(it => it = other)
+  @lineage += 1
   @replacements.change(count => count = count +% 1)
   start_over()
 }
 
-pub fn add_one(done: Favor, during: Period) { change(it => it.repeat(done, during)) }
-pub fn take_back(done: Favor, during: Period) { change(it => it.take_back(done, during)) }
-pub fn cut_string(done: Favor, during: Period) { change(it => it.cut_string(done, during)) }
+pub fn add_one(done: Favor, during: Period) { correct_string(done, it => it.repeat(done, during)) }
+
+pub fn take_back(done: Favor, during: Period) {
+  correct_string(done, it => it.take_back(done, during))
+}
+
+pub fn cut_string(done: Favor, during: Period) {
+  correct_string(done, it => it.cut_string(done, during))
+}
 
 // Returns how many favors went with them, from every period.
 pub fn move_out(neighbor: Neighbor) -> Int {
-  change(it => {
+  correct([neighbor], :moved_out, it => {
     before = it.favors.size
     it.move_out(neighbor)
     before - it.favors.size
   })
 }
 
-// A save that this tab hasn't heard of may have given the number to someone else.
-pub fn rename(neighbor: Neighbor, known_as: Str, name: Str) {
-  change(it => {
-    if not it.still_has(neighbor, known_as) { fail Refusal.moved_out }
-    it.set_name(neighbor, name)
-  })
+pub fn rename(neighbor: Neighbor, name: Str) {
+  correct([neighbor], :moved_out, it => it.set_name(neighbor, name))
 }
 
 // Returns how many favors moved, from every period.
-pub fn merge(stray: Seen, kept: Seen) -> Int { change(it => it.merge(stray, kept)) }
+pub fn merge(stray: Seen, kept: Seen) -> Int {
+  correct([stray.neighbor, kept.neighbor], :moved_out, it => it.merge(stray, kept))
+}
 
-// Returns the row's favors as they now are. As with a renaming, the names say who was meant.
-pub fn redate(row: DatedFavor, giver: Str, receiver: Str, day: Day?) -> List<DatedFavor> {
+// Returns the row's favors as they now are.
+pub fn redate(row: DatedFavor, day: Day?) -> List<DatedFavor> {
+  correct_string(row.bead(), it => List.filled(it.redate(row, day), row.bead().on(day)))
+}
+
+// These neighbors, as this tab now shows them.
+pub fn target(neighbors: [Neighbor]) -> Target { Target(neighbors, @street, @times_replaced) }
+
+fn correct_string<R: Owned>(done: Favor, make_change: pure fn(edit Street) -> R fails Refusal) -> R
+    fails Refusal {
+  correct([done.helper, done.helped], :gone, make_change)
+}
+
+// A change that goes by turns. It's refused if a save that this tab hasn't heard of has taken any
+// of these neighbors away. The saves that it does hear of are a Lookout's job.
+fn correct<R: Owned>(
+  neighbors: [Neighbor],
+  refusal: Refusal,
+  make_change: pure fn(edit Street) -> R fails Refusal,
+) -> R fails Refusal {
+  meant = target(neighbors)
+  read_again()
+  count = @times_replaced
   change(it => {
-    if not (it.still_has(row.helper, giver) and it.still_has(row.helped, receiver)) {
-      fail Refusal.gone
-    }
-
-    List.filled(it.redate(row, day), row.bead().on(day))
+    if not meant.is_on(it, count) { fail refusal }
+    make_change(edit it)
   })
 }
 
 // These two write over whatever is saved, so they first look for a save that they haven't heard of.
 pub fn step_back() {
   @saved.read_again()
-  var restored = copy @street
-  if @history.undo(edit restored) { @saved.set(restored) }
+  var version = Version { street: @street, lineage: @lineage }
+  if @history.undo(edit version) { restore(version) }
 }
 
 pub fn step_forward() {
   @saved.read_again()
-  var restored = copy @street
-  if @history.redo(edit restored) { @saved.set(restored) }
+  var version = Version { street: @street, lineage: @lineage }
+  if @history.redo(edit version) { restore(version) }
+}
+
+fn restore(version: Version) {
+  if version.lineage != @lineage { @reversals.change(count => count = count +% 1) }
+  @lineage = version.lineage
+  @saved.set(version.street)
 }
 
 fn change<R: Owned, E>(make_change: pure fn(edit Street) -> R fails E) -> R fails E {
   (before, outcome) = @saved.change(it => (copy it, make_change(edit it)))
 
   // `!=` doesn't see the order of the houses.
-  if before != @street or before.names.keys() != @street.names.keys() { @history.record(before) }
+  if before != @street or before.names.keys() != @street.names.keys() {
+    @history.record(Version { street: before, lineage: @lineage })
+  }
+
   outcome
 }

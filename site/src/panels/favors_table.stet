@@ -55,7 +55,7 @@ view Corrections(row: Row) {
     class="ghost icon small"
     aria-label="One fewer {@between}"
     data-tip="One fewer"
-    on.click={ledger.take_back(row.favor, ledger.period)}
+    on.click={take_back(row)}
     disabled={row.tally.times == 1}
   >
     <Icon name={icons.minus}/>
@@ -78,11 +78,15 @@ view Corrections(row: Row) {
   </button>
 }
 
+fn take_back(row: Row) {
+  ledger.take_back(row.favor, ledger.period) catch refusal { toasts.show(refusal.message) }
+}
+
 fn add_one(row: Row) {
   ledger.add_one(row.favor, ledger.period) catch refusal { toasts.show(refusal.message) }
 }
 
 fn remove_all(row: Row) {
+  ledger.cut_string(row.favor, ledger.period) catch refusal { return toasts.show(refusal.message) }
   toasts.show("Removed {words.favors(row.tally.times)} {row.between()}.")
-  ledger.cut_string(row.favor, ledger.period)
 }

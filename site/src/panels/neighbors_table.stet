@@ -12,6 +12,7 @@ import ../rules/figures { Standing }
 import ../rules/street { Seen }
 import ../spotlight
 import ../words
+import ./lookout { Lookout }
 import ./merge_dialog { MergeDialog }
 import ./name_tag { NameTag }
 import ./rename_dialog { RenameDialog }
@@ -45,15 +46,6 @@ pub view NeighborsTable() {
     data_table.actions_column("Change"),
   ]
   live listing = data_table.table(@rows, row => "{row.neighbor}", @columns)
-
-  // Another tab may remove or replace the neighbor who's being renamed.
-  task drop_renaming {
-    restart on ledger.street.names
-
-    if @renaming is some(row) and not ledger.street.still_has(row.neighbor, row.name) {
-      @renaming = none
-    }
-  }
 
   <p class="muted">
     "A necklace lifts as many favors that someone gave as they received, so “Gave − received” never moves."
@@ -89,6 +81,7 @@ pub view NeighborsTable() {
 view Changes(row: Row, on.rename, on.merge) {
   <Menu class="ghost icon small" aria-label="Change {isolated(row.name)}">
     view label() { <Icon name={icons.ellipsis}/> }
+    <Lookout neighbors={[row.neighbor]} on.gone={menus.close_menu()}/>
     <MenuItem on.click={spotlight.bring_into_view(:neighbor(row.neighbor))}>
       "Show in the picture"
     </MenuItem>
@@ -101,6 +94,6 @@ view Changes(row: Row, on.rename, on.merge) {
 }
 
 fn move_out(row: Row) {
-  favors = words.favors(ledger.move_out(row.neighbor))
-  toasts.show("Removed {isolated(row.name)}, and {favors}.")
+  count = ledger.move_out(row.neighbor) catch refusal { return toasts.show(refusal.message) }
+  toasts.show("Removed {isolated(row.name)}, and {words.favors(count)}.")
 }

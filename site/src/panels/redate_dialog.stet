@@ -2,19 +2,32 @@
 import widgets/dialog { Dialog }
 import ../ledger
 import ../rules/favor { DatedFavor, Day }
+import ../rules/street { Refusal }
 import ../words
 import ./date_field { DateField, entered_day }
+import ./lookout { Lookout }
 import ./news
 
 pub view RedateDialog(row: DatedFavor, giver: Str, receiver: Str, on.close) {
   var problem = ""
+  var is_off = false
+
+  // Once another tab has taken the row away, one that looks the same won't do.
+  task watch_row {
+    run while not ledger.street.favors.has(row)
+
+    call_off()
+  }
+
+  fn call_off() { (@is_off, @problem) = (true, Refusal.gone.message) }
 
   fn submit() {
     save(entered_day("new-date")) catch refusal { @problem = refusal.message }
   }
 
   fn save(day: Day?) {
-    moved = ledger.redate(row, giver, receiver, day) catch refusal {
+    if @is_off { return call_off() }
+    moved = ledger.redate(row, day) catch refusal {
       @problem = refusal.message
       return
     }
@@ -23,6 +36,7 @@ pub view RedateDialog(row: DatedFavor, giver: Str, receiver: Str, on.close) {
     on.close()
   }
 
+  <Lookout neighbors={[row.helper, row.helped]} on.gone={call_off()}/>
   <Dialog aria-label="Change a date" on.close={on.close()}>
     <form novalidate on.submit={submit()} on.input={@problem = ""}>
       <h2>"Favors {words.between(giver, receiver)}"</h2>

@@ -2,13 +2,14 @@ import widgets/dialog { Dialog }
 import ../ledger
 import ../rules/direction { isolated }
 import ../rules/favor { Neighbor }
+import ./lookout { Lookout }
 
 pub view RenameDialog(neighbor: Neighbor, name: Str, on.close) {
   var typed: Text = name
   var problem = ""
 
   fn save() {
-    ledger.rename(neighbor, name, @typed) catch refusal {
+    ledger.rename(neighbor, @typed) catch refusal {
       @problem = refusal.message
       return
     }
@@ -16,6 +17,7 @@ pub view RenameDialog(neighbor: Neighbor, name: Str, on.close) {
     on.close()
   }
 
+  <Lookout neighbors={[neighbor]} on.gone={on.close()}/>
   <Dialog aria-label="Rename {isolated(name)}" on.close={on.close()}>
     <form on.submit={save()}>
       <h2>"Rename {isolated(name)}"</h2>
