@@ -1,5 +1,5 @@
 import json
-import test_tabs { BrowserTab, open_blank_tab, wait }
+import test_tabs { BrowserTab, css, open_blank_tab, wait }
 import ./helpers { bead_count, hang, names, open_street }
 
 with test_tabs
@@ -314,4 +314,26 @@ test "after a save that this tab never heard of, a string's buttons work just if
 
   tab.click("{button} from Ada to Ben")
   expect (tab.stored(:local, "street") != other.stored(:local, "street")) == upset.keeps_ben
+}
+
+fn last_toast(tab: BrowserTab) -> Text { tab.texts(css(".toast"))[0].replace(" ×", "") }
+
+test "Undo and Redo say what they did to favors outside the period, by button or by key" {
+  tab = helpers.open_list("Ada, Ben, 2, 2026-03-01")
+  helpers.paste_list(tab, "Ada, Dev, 40, 2026-05-01")
+  helpers.choose(tab, "March 2026")
+  is_by_key = each(false, true)
+  if is_by_key { tab.press("ctrl+z") } else { tab.click("Undo") }
+  expect last_toast(tab) == "A change was undone. 40 favors went, counting every period."
+  expect helpers.period(tab) == "March 2026" and bead_count(tab) == 2
+  if is_by_key { tab.press("ctrl+shift+z") } else { tab.click("Redo") }
+  expect last_toast(tab) == "A change was redone. 40 favors came back, counting every period."
+  helpers.choose(tab, "All time")
+  expect bead_count(tab) == 42
+
+  helpers.start_renaming(tab, "Ben")
+  tab.type("New name", "Benny")
+  tab.click("Save")
+  tab.click("Undo")
+  expect last_toast(tab) == "A change was undone."
 }
