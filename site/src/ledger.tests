@@ -337,3 +337,63 @@ test "Undo and Redo say what they did to favors outside the period, by button or
   tab.click("Undo")
   expect last_toast(tab) == "A change was undone."
 }
+
+// Every kind of change, with how many favors it adds to the street in the test below.
+table Change   | gain: Int {
+  entry        | 1
+  list         | 1998
+  one_more     | 1
+  one_fewer    | -1
+  remove_all   | -2
+  new_date     | 0
+  renaming     | 0
+  merge        | 0
+  removal      | -42
+  new_street   | -43
+  large_street | 19
+}
+
+fn Change.make(self, tab: BrowserTab) {
+  match self {
+    :entry => hang(tab, "Uma", "Vic")
+    :list => helpers.paste_list(tab, "Uma, Vic, 999, 2025-01-01\nUma, Vic, 999, 2025-02-01")
+    :one_more => tab.click("One more from Ada to Ben")
+    :one_fewer => tab.click("One fewer from Ada to Ben")
+    :remove_all => tab.click("Remove all from Ada to Ben")
+    :new_date | :renaming | :merge => {
+      correction: Correction = match self {
+        :new_date => :new_date
+        :renaming => :renaming
+        else => :merge_away
+      }
+
+      correction.begin(tab)
+      correction.confirm(tab)
+    }
+    :removal => helpers.remove_in(tab, "Ben")
+    :new_street => {
+      tab.click("New street")
+      tab.click("Replace it")
+    }
+    :large_street => {
+      tab.click("Examples")
+      tab.click("Lantern Lane")
+      tab.click("Replace it")
+    }
+  }
+}
+
+test "whatever the change, Undo and Redo say that they acted, and how the street's total moved" {
+  set_time_limit(3m)
+  made = each(Change.all)
+  tab = open_saved("{ours}\nBen, Ada, 40, 2026-05-01")
+  helpers.choose(tab, "March 2026")
+  made.make(tab)
+  for (button, done, gain) in [("Undo", "undone", -made.gain), ("Redo", "redone", made.gain)] {
+    tab.click(button)
+    moved =
+      "{gain.abs().with_noun("favor", "favors")} {if gain < 0 { "went" } else { "came back" }}"
+    ending = if gain == 0 { "" } else { " {moved}, counting every period." }
+    expect last_toast(tab) == "A change was {done}.{ending}"
+  }
+}
