@@ -155,16 +155,18 @@ fn correct<R: Owned>(
 pub fn step_back() {
   @saved.read_again()
   var version = Version { street: @street, lineage: @lineage }
-  if @history.undo(edit version) { restore(version) }
+  if @history.undo(edit version) { restore(version, "undone") }
 }
 
 pub fn step_forward() {
   @saved.read_again()
   var version = Version { street: @street, lineage: @lineage }
-  if @history.redo(edit version) { restore(version) }
+  if @history.redo(edit version) { restore(version, "redone") }
 }
 
-fn restore(version: Version) {
+// The period on show may hide all that this does, so it always says so.
+fn restore(version: Version, done: Str) {
+  toasts.show(words.restored(done, version.street.favors.size - @street.favors.size))
   if version.lineage != @lineage { @reversals.change(count => count = count +% 1) }
   @lineage = version.lineage
   @saved.set(version.street)

@@ -110,6 +110,13 @@ pub fn redated(to: Day?) -> Text {
   if to is none { "The date is cleared." } else { "The date is now {day(to)}." }
 }
 
+// What Undo or Redo did, where `gain` is the change in the street's total.
+pub fn restored(done: Str, gain: Int) -> Text {
+  if gain == 0 { return "A change was {done}." }
+  moved = if gain < 0 { "went" } else { "came back" }
+  "A change was {done}. {favors(gain.abs())} {moved}, counting every period."
+}
+
 pub fn would_move(stray: Str, count: Int) -> Text {
   "{favors(count)} would move, counting every period, and {isolated(stray)}’s house would go."
 }
