@@ -236,3 +236,30 @@ test "however a dated line mixes its separators, it's read as it was meant or el
   _ = entered.record(helper.name, helped.name, count else 1, day: helpers.day("2026-03-14"))
   expect pasted == entered
 }
+
+const quotes_keep = `Quotes keep such a name, as in "Oak St, 12".`
+
+test "a count or a date doesn't become part of a name, and the refusal points to quotes" {
+  line = each(
+    "Ada; Ben, 3, March 14",
+    "Ada; Ben, March 14",
+    "Ada; Ben, 14/3",
+    "Ada, Ben, 3; Cleo, Dev, 2",
+    "Ada\tBen, 3, 14.03.",
+    "Ada; Oak St, 12",
+  )
+  expect refusal_of("Uma, Vic\n{line}") is some(bad)
+    and bad.number == 2
+    and bad.reason.ends_with(quotes_keep)
+}
+
+fn refusal_of(list: Str) -> BadLine? {
+  _ = add_to(Street(), list) catch bad { return bad }
+  none
+}
+
+test "a name may have a digit before its comma, or anywhere if it's in quotes" {
+  read = add_to(Street(), "Smith, J; Ada; 2\nFlat 2, Oak St; Ada\nAda; \"Oak St, 12\"")
+  expect read.names.values() == ["Smith, J", "Ada", "Flat 2, Oak St", "Oak St, 12"]
+  expect read.favors == undated("ab ab cb bd")
+}
