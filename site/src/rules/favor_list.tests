@@ -263,3 +263,48 @@ test "a name may have a digit before its comma, or anywhere if it's in quotes" {
   expect read.names.values() == ["Smith, J", "Ada", "Flat 2, Oak St", "Oak St, 12"]
   expect read.favors == undated("ab ab cb bd")
 }
+
+test "however a date is written, neither it nor the count is ever read into the second name" {
+  date = each("March 14", "14 Mar", "14/3", "14.03.", "3-14", "the 14th", "١٤/٣", `"March 14"`)
+  count = each("", "3{gaps[each(0..gaps.size)]}")
+  line =
+    "Ada{gaps[each(0..gaps.size)]}{each("Ben", `"Ben"`)}{gaps[each(0..gaps.size)]}{count}{date}"
+  pasted = add_to(Street(), line) catch _ { return }
+
+  // A line such as "Ada, Ben; March 14" has two sound names, which is the limit in README.md.
+  expect not pasted.name(1).contains("Ben")
+}
+
+table Piece | text: Str | is_mark: Bool | is_digit: Bool {
+  letter    | "é"       | false         | false
+  space     | " "       | false         | false
+  comma     | ","       | true          | false
+  semicolon | ";"       | true          | false
+  digit     | "7"       | false         | true
+  arabic    | "٣"       | false         | true
+  nickname  | `"B"`     | false         | false
+  aside     | `"B, 7"`  | true          | true
+}
+
+// The other name's commas keep the line from being refused for mixing its separators.
+test "a name needs quotes just if a digit comes after a comma or a semicolon in it" (
+  drawn: List<Piece>,
+) {
+  pieces = drawn[..min(drawn.size, 5)]
+  name = "J{pieces.map(piece => piece.text).join("")}o"
+  if name.char_count() > 20 { return }
+  first_mark = pieces.find_where(piece => piece.is_mark) else pieces.size
+  needs_quotes = pieces[first_mark..].any(piece => piece.is_digit)
+
+  is_quoted = each(false, true)
+  cell = if is_quoted { "\"{name.replace("\"", "\"\"")}\"" } else { name }
+  (helper, helped, line) =
+    each((name, "A, B, C, D", "{cell}\tA, B, C, D"), ("A, B, C, D", name, "A, B, C, D\t{cell}\t1"))
+  if needs_quotes and not is_quoted {
+    expect refusal_of(line)?.reason.ends_with(quotes_keep) == true
+  } else {
+    var entered = Street()
+    _ = entered.record(helper, helped, 1)
+    expect add_to(Street(), line) == entered
+  }
+}
