@@ -130,11 +130,12 @@ fn looks_like_date(text: Str) -> Bool {
 }
 
 const stray_quote = "It has a stray quotation mark."
+const quotes_keep = `Quotes keep such a name, as in "Oak St, 12".`
 const leniency = csv.Leniency { quotes: :allow_stray, trim_around_quotes: true }
 
 // A spreadsheet pads its rows with empty cells, which are left off.
 fn cells(line: Str) -> List<Text> fails Problem {
-  outline = mask_quotes(line)
+  outline = mask_quotes(line, "x")
   separator = choose_separator(outline)
   rows = csv.rows(csv.repair(line, separator, leniency), separator) catch _ {
     fail Problem { reason: stray_quote }
@@ -145,8 +146,26 @@ fn cells(line: Str) -> List<Text> fails Problem {
   // Quotes in the middle of a name don't keep it whole, so it may have been cut in two.
   if found.size > outline.split(separator).list().size { fail Problem { reason: stray_quote } }
 
+  // The first two cells are names. One that's wholly in quotes is nothing but quotes once masked.
+  for i, written in mask_quotes(line, `"`).split(separator).list() {
+    if i >= min(found.size, 2) { break }
+    is_quoted = unicode.trim(written).chars.all(c => c == '"')
+    if not is_quoted { check_unquoted_name(found[i]) }
+  }
+
   while found.last() == "" { _ = found.pop() }
   found
+}
+
+// In "Ada; Ben, March 14", the date would otherwise pass for the end of a name.
+fn check_unquoted_name(name: Str) fails Problem {
+  (_, from_mark) = unicode.split_prefix_where(name, c => c is not ',' | ';')
+  if from_mark.chars.any(unicode.is_digit) {
+    fail Problem {
+      reason: "A name has a digit after a comma or a semicolon, which may be a count or a date. "
+        + quotes_keep,
+    }
+  }
 }
 
 // A name may have a comma or a semicolon in it, so a line's strongest mark is its separator.
@@ -169,7 +188,10 @@ fn choose_separator(outline: Str) -> csv.Separator fails Problem {
 
   has_mark_in_cell = outline.split(separator).any(cell => unicode.trim(cell).chars.any(is_mark))
   if is_entry_by_every_mark and has_mark_in_cell {
-    fail Problem { reason: "It mixes tabs, commas or semicolons. Keep to one of them." }
+    fail Problem {
+      reason: "It mixes tabs, commas or semicolons. Keep to one of them, unless a name has another. "
+        + quotes_keep,
+    }
   }
 
   separator
@@ -181,9 +203,9 @@ fn split_trimmed(text: Str, is_gap: fn(Char) -> Bool) -> List<Text> {
   unicode.split_where(text, is_gap).map(part => Text(unicode.trim(part)))
 }
 
-// Puts a letter in place of each quoted part, since a mark in there is no separator.
-fn mask_quotes(line: Str) -> Text fails Problem {
+// Puts `mask` in place of each quoted part, since a mark in there is no separator.
+fn mask_quotes(line: Str, mask: Str) -> Text fails Problem {
   parts = line.split('"').list()
   if parts.size % 2 == 0 { fail Problem { reason: stray_quote } }
-  List.filled_by(parts.size, i => if i % 2 == 0 { Text(parts[i]) } else { "x" }).join("")
+  List.filled_by(parts.size, i => if i % 2 == 0 { Text(parts[i]) } else { Text(mask) }).join("")
 }

@@ -237,8 +237,6 @@ test "however a dated line mixes its separators, it's read as it was meant or el
   expect pasted == entered
 }
 
-const quotes_keep = `Quotes keep such a name, as in "Oak St, 12".`
-
 test "a count or a date doesn't become part of a name, and the refusal points to quotes" {
   line = each(
     "Ada; Ben, 3, March 14",
@@ -250,7 +248,7 @@ test "a count or a date doesn't become part of a name, and the refusal points to
   )
   expect refusal_of("Uma, Vic\n{line}") is some(bad)
     and bad.number == 2
-    and bad.reason.ends_with(quotes_keep)
+    and bad.reason.contains("Quotes keep such a name")
 }
 
 fn refusal_of(list: Str) -> BadLine? {
@@ -301,10 +299,14 @@ test "a name needs quotes just if a digit comes after a comma or a semicolon in 
   (helper, helped, line) =
     each((name, "A, B, C, D", "{cell}\tA, B, C, D"), ("A, B, C, D", name, "A, B, C, D\t{cell}\t1"))
   if needs_quotes and not is_quoted {
-    expect refusal_of(line)?.reason.ends_with(quotes_keep) == true
+    expect refusal_of(line)?.reason.contains("Quotes keep such a name") == true
   } else {
     var entered = Street()
     _ = entered.record(helper, helped, 1)
     expect add_to(Street(), line) == entered
   }
 }
+
+// README.md gives these as the rule's limit.
+expect add_to(Street(), "Ada; Ben, twice").names.values() == ["Ada", "Ben, twice"]
+expect add_to(Street(), "Ada, Ben; March 14").names.values() == ["Ada, Ben", "March 14"]
