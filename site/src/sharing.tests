@@ -131,3 +131,22 @@ test "a save or a link from before there were dates opens on All time, with unda
   expect tab.texts(css(".necklace-list bdi")) == ["Ada", "Ben", "Cleo", "Ada"]
   expect diary(tab) == ["No date, Ada, Ben, 3", "No date, Ben, Cleo, 1", "No date, Cleo, Ada, 1"]
 }
+
+// The page wrote these when it still took İpek and ipek, and each Anne-Marie, for two neighbors.
+const split_save = `{"names":[[0,"İpek"],[1,"Ben"],[2,"ipek"],[3,"Anne-Marie"],[4,"Anne–Marie"]],`
+  + `"favors":[{"helper":0,"helped":1},{"helper":1,"helped":2},{"helper":3,"helped":1},`
+  + `{"helper":1,"helped":4}]}`
+
+const split_link = "/#street=eyJuYW1lcyI6W1swLCLEsHBlayJdLFsxLCJCZW4iXSxbMiwiaXBlayJdLFszLCJBbm5lLU1hcmllIl0sWzQsIkFu"
+  + "bmXigJNNYXJpZSJdXSwic3RyaW5ncyI6W1swLDEsMV0sWzEsMiwxXSxbMSw0LDFdLFszLDEsMV1dfQ"
+
+test "an older save or link keeps both of İpek's houses, and new favors go to the first" {
+  is_link = each(false, true)
+  if not is_link { open_street().store(:local, "street", split_save) }
+  tab = open_street(address: if is_link { split_link } else { "/" })
+  expect names(tab) == "İpek Ben ipek Anne-Marie Anne–Marie"
+  expect beads_in(tab, ".strings") == "ab1 bc1 be1 db1" and tab.count(css(".necklace")) == 0
+
+  hang(tab, "Ben", "ipek")
+  expect tab.texts(css(".necklace-list .members")) == ["İpek → Ben → İpek"]
+}

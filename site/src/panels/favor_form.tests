@@ -158,3 +158,15 @@ test "31 April is refused until it's corrected, though it was typed before the n
   tab.click("Hang it up")
   expect helpers.diary(tab) == ["30 April 2026, Uma, Vic, 1"]
 }
+
+test "İpek, Işık and Anne-Marie have one house each, whatever the case or the hyphen" {
+  set_time_limit(2m)
+  hyphen = each("–", "\u{2010}", "\u{2011}")
+  tab = open_list(
+    "İpek, Ben\nBen, ipek\nIşık, Ben\nBen, IŞIK\nAnne-Marie, Ben\nBen, Anne{hyphen}Marie"
+  )
+  expect names(tab) == "İpek Ben Işık Anne-Marie" and bead_count(tab) == 6
+  expect tab.texts(css(".necklace-list small")) == List.filled(3, Text("2 beads, once around"))
+  helpers.hang(tab, "Anne Marie", "Ben")
+  expect names(tab) == "İpek Ben Işık Anne-Marie Anne Marie"
+}
