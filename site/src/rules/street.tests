@@ -450,3 +450,42 @@ test "after any changes, a street, its save, its link and its periods agree with
     }
   }
 }
+
+// Each glyph counts as its `plain` one.
+table Glyph       | text: Str  | plain: Str {
+  small_i         | "i"        | "i"
+  capital_i       | "I"        | "i"
+  dotted_i        | "İ"        | "i"
+  dotless_i       | "ı"        | "i"
+  i_and_dot       | "I\u{307}" | "i"
+  acute_i         | "Í"        | "í"
+  dotless_acute_i | "ı\u{301}" | "í"
+  small_z         | "z"        | "z"
+  dotted_z        | "Ż"        | "ż"
+  hyphen_minus    | "-"        | "-"
+  hyphen          | "\u{2010}" | "-"
+  unbroken_hyphen | "\u{2011}" | "-"
+  en_dash         | "–"        | "-"
+  em_dash         | "—"        | "—"
+  space           | " "        | " "
+}
+
+test "two spellings share a house just if their letters and marks count as the same" {
+  (one, other) = (each(Glyph.all), each(Glyph.all))
+  (first, second) = ("A{one.text}n{other.text}e", "a{other.text}N{one.text}E")
+  var street = Street()
+  _ = street.record(first, "Ben", 1)
+  _ = street.record("Ben", second, 1)
+  expect street.names.values()
+    == if one.plain == other.plain { [first, "Ben"] } else { [first, "Ben", second] }
+}
+
+test "case makes no difference to any letter of any alphabet" {
+  for code in 0..0x20000 {
+    letter = Char.of(u32(code)) else continue
+    if unicode.upper_char(letter) == letter and unicode.lower_char(letter) == letter { continue }
+    name = "{letter}a{letter}"
+    expect likeness(unicode.upper(name)) == likeness(name)
+    expect likeness(unicode.lower(name)) == likeness(name)
+  }
+}
