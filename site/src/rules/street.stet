@@ -532,12 +532,21 @@ fn tidy_name(typed: Str) -> Text fails Refusal {
 // "Jo  Ann " becomes "Jo Ann", which is still another name than "Joann".
 fn single_spaced(typed: Str) -> Text { unicode.words(typed).join(" ") }
 
-// Names that look the same, apart from their case, belong to the same neighbor.
-pub fn likeness(name: Str) -> Text { look(unicode.name_key(name)) }
+// Names that look the same, apart from their case, belong to the same neighbor. Turkish pairs İ
+// with i and I with ı, so all four are one letter. A key has İ as an i with a dot added.
+pub fn likeness(name: Str) -> Text {
+  unicode.nfc(look(unicode.name_key(name)).replace("ı", "i").replace("i\u{307}", "i"))
+}
 
-// One keyboard's apostrophe looks like another's.
+// One keyboard's apostrophe or hyphen looks like another's.
 pub fn look(text: Str) -> Text {
-  unicode.split_where(visible(text), c => c is '’' | '‘' | 'ʼ').join("'")
+  visible(text)
+    .replace("’", "'")
+    .replace("‘", "'")
+    .replace("ʼ", "'")
+    .replace("\u{2010}", "-")
+    .replace("\u{2011}", "-")
+    .replace("–", "-")
 }
 
 pub fn visible(text: Str) -> Text {
