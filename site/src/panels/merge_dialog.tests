@@ -273,3 +273,13 @@ test "the fullest street can be merged, with its last house in reach on a phone"
   expect tab.is_visible("Merged No. 0 into No. 23, and 420 favors moved.")
   expect tab.count(css(".house")) == 23 and period(tab) == "June 2026" and bead_count(tab) == 25
 }
+
+test "no favors are said to move while two who helped each other are picked" {
+  tab = open_list("Ada, Ben, 4\nBen, Cleo, 2\nDev, Ada")
+  ask(tab, "Ben", "Ada")
+  expect not tab.has_text(css("dialog"), "would move")
+  tab.click("Merge")
+  expect alerts(tab).size == 1 and not tab.has_text(css("dialog"), "would move")
+  pick_to_merge_into(tab, "Dev")
+  expect tab.is_visible("6 favors would move, counting every period, and Ben’s house would go.")
+}
