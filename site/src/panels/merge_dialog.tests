@@ -283,3 +283,22 @@ test "no favors are said to move while two who helped each other are picked" {
   pick_to_merge_into(tab, "Dev")
   expect tab.is_visible("6 favors would move, counting every period, and Ben’s house would go.")
 }
+
+test "whoever is picked, the dialog promises just the favors that the merge then moves" {
+  set_time_limit(2m)
+  stray = each("Ben", "Cloe")
+  kept = each(["Ada", "Ben", "Cloe", "Cleo", "Dev"].filter(name => name != stray))
+  tab = open_list(misspelled)
+  choose(tab, "April 2026")
+  ask(tab, stray, kept)
+  promised = tab.texts(css("dialog p"))
+    .filter(line => line.contains(" would move"))
+    .map(line => Text(line.cut_text(" would move").0))
+  tab.click("Merge")
+  if alerts(tab).is_empty() {
+    expect promised.size == 1
+      and tab.is_visible("Merged {stray} into {kept}, and {promised[0]} moved.")
+  } else {
+    expect promised.is_empty()
+  }
+}
