@@ -14,6 +14,9 @@ pub view MergeDialog(stray: Seen, on.close) {
   var is_off = false
   var times_replaced = ledger.times_replaced
 
+  live have_favors_between = @picked is some(kept)
+    and not ledger.street.favors_between(stray.neighbor, kept.neighbor).is_empty()
+
   // Once another tab has taken either away, a newcomer with the same name and turn won't do.
   task notice_changes {
     restart on ledger.street.names, ledger.times_replaced
@@ -35,7 +38,9 @@ pub view MergeDialog(stray: Seen, on.close) {
       <h2>"Merge {isolated(stray.name)} into another neighbor"</h2>
       if not @is_off {
         <NeighborField stray={stray} picked={@picked} on.pick={(@picked, @problem) = (value, "")}/>
-        <p>{words.would_move(stray.name, ledger.street.count_favors(stray.neighbor))}</p>
+        if not @have_favors_between {
+          <p>{words.would_move(stray.name, ledger.street.count_favors(stray.neighbor))}</p>
+        }
       }
       if not @problem.is_empty() { <p class="danger" role="alert">{@problem}</p> }
       <footer>
