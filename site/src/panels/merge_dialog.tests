@@ -302,3 +302,12 @@ test "whoever is picked, the dialog promises just the favors that the merge then
     expect promised.is_empty()
   }
 }
+
+test "a zero-width space before Ada takes no letter from her charm" {
+  tab = open_list("\u{200b}Ada, Ben, 4\nBen, Cleo, 2\nDev, Ada")
+  merge_in(tab, "Ben", "Dev")
+  helpers.lift_everything(tab)
+  expect necklaces(tab).map(story => story.replace("\u{200b}", "")) == ["Ada → Dev → Ada"]
+  expect necklace_sizes(tab) == ["2 beads, once around · lifted"]
+  expect tab.texts(css(".necklace .charm")) == ["Ad", "De"]
+}
