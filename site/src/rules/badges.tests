@@ -59,3 +59,26 @@ test "a full street whose names have no piece of their own is told apart by numb
     expect Set.of(texts.split(',').list()).size == 24 and texts.contains("#24")
   }
 }
+
+test "a mark that can't be seen changes no badge, wherever it is in a name" {
+  mark = each(
+    "\u{ad}",
+    "\u{200b}",
+    "\u{200d}",
+    "\u{200e}",
+    "\u{2060}",
+    "\u{2068}",
+    "\u{3164}",
+    "\u{fe0f}",
+  )
+  name = each("Ada", "Jo Ann", "Twelve chars", "Maple Street 12")
+  at = each(0..=name.size)
+  gap = if at == 0 or at == name.size { each("", " ") } else { "" }
+  marked = if at == 0 { mark + gap + name } else { name[..at] + gap + mark + name[at..] }
+  for badge in Badge.all {
+    expect visible(badges(badge, marked)) == visible(badges(badge, name))
+  }
+}
+
+// The marks inside an emoji do show, by joining it up.
+expect badges(:charm, "👩\u{200d}🌾❤\u{fe0f}Al") == "👩\u{200d}🌾❤\u{fe0f}"
