@@ -87,9 +87,18 @@ fn as_drawn(text: Str) -> Text { unicode.nfc(look(isolated(text))) }
 
 fn Badge.usual(self, name: Str) -> Text {
   match self {
-    :nameplate => unicode.truncate(name, longest_nameplate)
-    :charm => initials(name)
+    :nameplate => unicode.truncate(legible(name), longest_nameplate)
+    :charm => initials(legible(name))
   }
+}
+
+// Leaves out the invisible marks that would count as letters. Unlike `visible`, it keeps those that
+// belong to a letter, as the joiners in an emoji do.
+fn legible(name: Str) -> Text {
+  unicode.words(name)
+    .map(word => unicode.graphemes(word).list().filter(letter => visible(letter) != "").join(""))
+    .filter(word => word != "")
+    .join(" ")
 }
 
 // Mr Li and Mrs Öz get ML and MÖ, since both would otherwise be Mr.
