@@ -1,5 +1,9 @@
 # Reviews
 
+Each review describes the commit that it names. Bugs 1 to 4 have since been fixed, and 5 and 6 are
+open. Of the things to decide, README.md now has rules for merging two who helped each other, an
+open merge or menu, what Undo says, and two entries on one line.
+
 ## 2027-01-08, of commit 52645d8
 
 I drove the release build in headless Chromium, mostly with real clicks and keys. A slash parts the
