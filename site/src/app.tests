@@ -1,7 +1,7 @@
 import test_tabs { BrowserTab, css, open_blank_tab, wait }
 import ./helpers {
-  bead_count, beads_in, caption, lift_everything, names, necklace, open_list, open_street,
-  reads_forward,
+  bad_date, bead_count, beads_in, caption, diary, hang, lift_everything, names, necklace, open_list,
+  open_new_street, open_street, paste_list, press_keys, reads_forward, refusals, start_redating,
 }
 
 with test_tabs
@@ -105,16 +105,14 @@ test "no name changes how the words around it read, anywhere on the page" {
       wait(3s)
       tab.click(css(".house[data-neighbor='0']"))
       tab.click(css(".necklace-list button"))
-      helpers.hang(tab, name, "Cleo")
-      helpers.hang(tab, "Cleo", name, times: "2")
+      hang(tab, name, "Cleo")
+      hang(tab, "Cleo", name, times: "2")
       tab.type("Who helped?", name)
       tab.press("escape")
       tab.click(css("tbody tr:first-child [data-tip='Remove them all']"))
 
-      tab.click("Or paste a whole list")
-      tab.paste("List of favors", "Ben, Cleo, {name}")
-      tab.click("Hang them up")
-      expect tab.has_text(css("form [role=alert]"), "isn't a number")
+      paste_list(tab, "Ben, Cleo, {name}")
+      expect refusals(tab) is [refusal] and refusal.contains("isn't a number")
       tab.click("Cancel")
 
       tab.click("Diary")
@@ -149,7 +147,7 @@ test "no name changes how the words around it read, in a merge or its refusals" 
       other.click("Given and received")
       other.click(css("tbody tr:last-child button"))
       other.click("Remove, with their favors")
-      expect tab.has_text(css("form [role=alert]"), "has meanwhile been removed")
+      expect refusals(tab) is [refusal] and refusal.contains("has meanwhile been removed")
 
       tab.click("Into whom?")
       tab.click(css("[role=option]:last-child"))
@@ -172,12 +170,8 @@ test "the page fits a phone, with a picture that's taller than it's wide" {
 
 test "the fullest street is drawn and lifted, bead for bead" {
   set_time_limit(2m)
-  tab = open_street()
-  tab.click("New street")
-  tab.click("Or paste a whole list")
   lines = List.filled_by(999, i => "No. {i % 24}, No. {(i + 1 + i / 24 % 11) % 24}")
-  tab.paste("List of favors", lines.join("\n"))
-  tab.click("Hang them up")
+  tab = open_list(lines.join("\n"))
   expect tab.count(css(".strings .bead")) == 999 and tab.count(css(".house")) == 24
   lift_everything(tab)
   expect bead_count(tab) == 999
@@ -201,10 +195,10 @@ const far_date = "A date has to be from 2000 to 2099."
 // The keys that put each kind of mistake in a date field, and why it's refused.
 fn mistyped_date() -> (Str, Str) {
   each(
-    ("0 4 3 1 2 0 2 6", helpers.bad_date),
-    ("0 2 2 9 2 0 2 6", helpers.bad_date),
-    ("backspace", helpers.bad_date),
-    ("backspace right backspace", helpers.bad_date),
+    ("0 4 3 1 2 0 2 6", bad_date),
+    ("0 2 2 9 2 0 2 6", bad_date),
+    ("backspace", bad_date),
+    ("backspace right backspace", bad_date),
     ("0 3 1 4 2 6", far_date),
     ("0 3 1 4 2 0 2 6 6", far_date),
   )
@@ -223,21 +217,20 @@ test "whatever is clicked after a mistyped date, a favor gets only the day that'
     ("Diary", mended),
     ("Curl the street", emptied),
   )
-  tab = open_street()
-  tab.click("New street")
-  helpers.press_keys(tab, "When?", mistake)
+  tab = open_new_street()
+  press_keys(tab, "When?", mistake)
   tab.click(clicked)
-  helpers.hang(tab, "Uma", "Vic")
+  hang(tab, "Uma", "Vic")
   for _ in 0..2 {
-    expect names(tab) == "" and tab.texts(css("form [role=alert]")) == [reason]
+    expect names(tab) == "" and refusals(tab) == [reason]
     expect (tab.value("Who helped?"), tab.value("Helped whom?")) == ("Uma", "Vic")
     tab.click("Given and received")
     tab.click("Hang it up")
   }
 
-  helpers.press_keys(tab, "When?", keys)
+  press_keys(tab, "When?", keys)
   tab.click("Hang it up")
-  expect helpers.diary(tab) == ["{day}, Uma, Vic, 1"]
+  expect diary(tab) == ["{day}, Uma, Vic, 1"]
 }
 
 test "whatever is clicked after a mistyped date, a row gets only the day that's then asked for" {
@@ -246,17 +239,16 @@ test "whatever is clicked after a mistyped date, a row gets only the day that's 
   (keys, day) = each(mended, emptied)
   tab = open_list("Uma, Vic, 2026-03-01")
   before = tab.stored(:local, "street")
-  tab.click("Diary")
-  tab.click("Change the date from Uma to Vic, 1 March 2026")
-  helpers.press_keys(tab, "New date", mistake)
+  start_redating(tab, "from Uma to Vic, 1 March 2026")
+  press_keys(tab, "New date", mistake)
   for clicked in ["Dismiss", css("dialog h2")] {
     tab.click(clicked)
     tab.click("Save")
     expect tab.stored(:local, "street") == before
-    expect tab.texts(css("form [role=alert]")) == [reason]
+    expect refusals(tab) == [reason]
   }
 
-  helpers.press_keys(tab, "New date", keys)
+  press_keys(tab, "New date", keys)
   tab.click("Save")
-  expect helpers.diary(tab) == ["{day}, Uma, Vic, 1"]
+  expect diary(tab) == ["{day}, Uma, Vic, 1"]
 }

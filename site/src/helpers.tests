@@ -1,13 +1,20 @@
+import json
 import test_tabs { BoundingBox, BrowserTab, css, open_blank_tab, role, wait }
 import ./layout/point { Point }
 import ./rules/favor_list
 import ./rules/link
 import ./rules/street { Street }
 
-// Opens the page with few frames, which makes waiting for the necklaces cheap.
-pub fn open_street(address: Str = "/", browser: Str = "tab") -> BrowserTab {
+// Opens the page with few frames, which makes waiting for the necklaces cheap. `stored` has the
+// keys and texts to put in the browser's storage first.
+pub fn open_street(
+  address: Str = "/",
+  browser: Str = "tab",
+  stored: [(Text, Text)] = [],
+) -> BrowserTab {
   tab = open_blank_tab(browser: browser)
   tab.set_frame_rate(5)
+  for (key, text) in stored { tab.store(:local, key, text) }
   tab.visit(address)
   tab
 }
@@ -43,10 +50,20 @@ pub fn hang(tab: BrowserTab, giver: Str, receiver: Str, times: Str = "1") {
 
 // Starts a new street, and pastes this list into it.
 pub fn open_list(list: Str) -> BrowserTab {
-  tab = open_street()
-  tab.click("New street")
+  tab = open_new_street()
   paste_list(tab, list)
   tab
+}
+
+pub fn open_new_street(browser: Str = "tab") -> BrowserTab {
+  tab = open_street(browser: browser)
+  tab.click("New street")
+  tab
+}
+
+// Opens a save that was made from this list. That skips the example, which is slow to draw.
+pub fn open_saved(list: Str) -> BrowserTab {
+  open_street(stored: [("street", json.encode(favor_list.add_to(Street(), list)))])
 }
 
 pub fn paste_list(tab: BrowserTab, list: Str) {
@@ -61,6 +78,26 @@ pub fn open_link_to(list: Str) -> BrowserTab {
   tab.click("Replace it")
   tab
 }
+
+// Starts a new street in place of someone's own.
+pub fn replace_with_new_street(tab: BrowserTab) {
+  tab.click("New street")
+  tab.click("Replace it")
+}
+
+pub fn pick_example(tab: BrowserTab, title: Str) {
+  tab.click("Examples")
+  tab.click(title)
+}
+
+// Presses Share, and returns the address at which another tab opens the link.
+pub fn share(tab: BrowserTab) -> Text {
+  tab.click("Share")
+  "/#{tab.copied()?.cut('#').1 else panic("no link was copied")}"
+}
+
+// What the forms on show, in a dialog or not, have refused.
+pub fn refusals(tab: BrowserTab) -> List<Text> { tab.texts(css("form [role=alert]")) }
 
 pub const the_list = """
   Ada, Ben, 2, 2026-03-01
@@ -98,22 +135,45 @@ pub fn diary(tab: BrowserTab) -> List<Text> {
   tab.texts(css("tbody tr > :nth-child(-n+4)")).chunks(4).map(cells => cells.join(", "))
 }
 
-pub fn start_renaming(tab: BrowserTab, name: Str) {
-  tab.click("Given and received")
-  tab.click("Change {name}")
-  tab.click("Rename")
+// `row` is as in "from Ada to Ben, 1 March 2026".
+pub fn start_redating(tab: BrowserTab, row: Str) {
+  tab.click("Diary")
+  tab.click("Change the date {row}")
 }
 
-pub fn start_merging(tab: BrowserTab, name: Str) {
+pub fn save_date(tab: BrowserTab, date: Str) {
+  tab.type("New date", date)
+  tab.click("Save")
+}
+
+pub fn open_menu(tab: BrowserTab, name: Str) {
   tab.click("Given and received")
   tab.click("Change {name}")
-  tab.click("Merge into another neighbor")
 }
 
 pub fn remove_in(tab: BrowserTab, name: Str) {
-  tab.click("Given and received")
-  tab.click("Change {name}")
+  open_menu(tab, name)
   tab.click("Remove, with their favors")
+}
+
+pub fn start_renaming(tab: BrowserTab, name: Str) {
+  open_menu(tab, name)
+  tab.click("Rename")
+}
+
+pub fn save_name(tab: BrowserTab, name: Str) {
+  tab.type("New name", name)
+  tab.click("Save")
+}
+
+pub fn rename_in(tab: BrowserTab, name: Str, new_name: Str) {
+  start_renaming(tab, name)
+  save_name(tab, new_name)
+}
+
+pub fn start_merging(tab: BrowserTab, name: Str) {
+  open_menu(tab, name)
+  tab.click("Merge into another neighbor")
 }
 
 pub fn pick_to_merge_into(tab: BrowserTab, name: Str) {
@@ -121,6 +181,19 @@ pub fn pick_to_merge_into(tab: BrowserTab, name: Str) {
   tab.click(role(:option, name))
 }
 
+// Goes as far as the "Merge" button.
+pub fn propose_merge(tab: BrowserTab, stray: Str, kept: Str) {
+  start_merging(tab, stray)
+  pick_to_merge_into(tab, kept)
+}
+
+pub fn merge_in(tab: BrowserTab, stray: Str, kept: Str) {
+  propose_merge(tab, stray, kept)
+  tab.click("Merge")
+}
+
+pub fn necklaces(tab: BrowserTab) -> List<Text> { tab.texts(css(".necklace-list .members")) }
+pub fn necklace_sizes(tab: BrowserTab) -> List<Text> { tab.texts(css(".necklace-list small")) }
 pub fn names(tab: BrowserTab) -> Text { tab.texts(css(".name")).join(" ") }
 pub fn bead_count(tab: BrowserTab) -> Int { tab.count(css(".bead")) }
 

@@ -1,6 +1,9 @@
-import json
 import test_tabs { BrowserTab, css, open_blank_tab, wait }
-import ./helpers { bead_count, hang, names, open_street }
+import ./helpers {
+  bead_count, choose, hang, names, open_link_to, open_list, open_menu, open_new_street, open_saved,
+  open_street, paste_list, pick_example, pick_to_merge_into, propose_merge, remove_in, rename_in,
+  replace_with_new_street, start_redating, start_renaming,
+}
 
 with test_tabs
 
@@ -30,8 +33,7 @@ test "a refused entry is no step to undo, and a new change ends Redo" {
 
 test "Undo goes back 200 changes, and what it restores is saved" {
   set_time_limit(5m)
-  tab = open_street()
-  tab.click("New street")
+  tab = open_new_street()
   hang(tab, "Uma", "Vic")
   for _ in 0..100 {
     tab.click("One more from Uma to Vic")
@@ -86,9 +88,7 @@ test "whatever a save has lost, the notice shows just if the example stands in f
   set_time_limit(3m)
   sound = `{"names":[[0,"Uma"],[1,"Vic"]],"favors":[{"helper":0,"helped":1}]}`
   at = each(0..sound.size)
-  tab = open_blank_tab()
-  tab.store(:local, "street", sound[..at] + sound[at + 1..])
-  tab.visit("/")
+  tab = open_street(stored: [("street", sound[..at] + sound[at + 1..])])
   expect tab.is_visible(unreadable) == (bead_count(tab) == 62)
 }
 
@@ -172,20 +172,13 @@ const namesakes = "Ada, Ben, 7, 2026-03-01\nAda, Cleo, 3"
 
 fn Correction.begin(self, tab: BrowserTab) {
   match self {
-    :new_date | :no_date => {
-      tab.click("Diary")
-      tab.click("Change the date from Ada to Ben, 1 March 2026")
-    }
-    :renaming => helpers.start_renaming(tab, "Ben")
+    :new_date | :no_date => start_redating(tab, "from Ada to Ben, 1 March 2026")
+    :renaming => start_renaming(tab, "Ben")
     :merge_away | :merge_into => {
       (stray, kept) = if self == :merge_away { ("Ben", "Cleo") } else { ("Cleo", "Ben") }
-      helpers.start_merging(tab, stray)
-      helpers.pick_to_merge_into(tab, kept)
+      propose_merge(tab, stray, kept)
     }
-    :menu_rename | :menu_merge | :menu_remove => {
-      tab.click("Given and received")
-      tab.click("Change Ben")
-    }
+    :menu_rename | :menu_merge | :menu_remove => open_menu(tab, "Ben")
   }
 }
 
@@ -201,7 +194,7 @@ fn Correction.confirm(self, tab: BrowserTab) {
     :menu_remove => click_if_offered(tab, "Remove, with their favors")
     :menu_merge => {
       click_if_offered(tab, "Merge into another neighbor")
-      if tab.is_visible("Into whom?") { helpers.pick_to_merge_into(tab, "Cleo") }
+      if tab.is_visible("Into whom?") { pick_to_merge_into(tab, "Cleo") }
     }
     else => {}
   }
@@ -224,25 +217,16 @@ table Upset          | keeps_ben: Bool {
   namesake           | false
 }
 
-// This skips the example, which is slow to draw.
-fn open_saved(list: Str) -> BrowserTab {
-  tab = open_blank_tab()
-  tab.set_frame_rate(5)
-  tab.store(:local, "street", json.encode(favor_list.add_to(Street(), list)))
-  tab.visit("/")
-  tab
-}
-
 // Saves our street, and returns a tab that's ready to do this to it.
 fn Upset.prepare(self) -> BrowserTab {
   match self {
     :undone_replacement => {
       open_saved(namesakes).close()
-      helpers.open_link_to(ours)
+      open_link_to(ours)
     }
     :redone_replacement => {
       open_saved(ours).close()
-      other = helpers.open_link_to(namesakes)
+      other = open_link_to(namesakes)
       other.click("Undo")
       other
     }
@@ -253,37 +237,34 @@ fn Upset.prepare(self) -> BrowserTab {
 fn Upset.happen(self, other: BrowserTab) {
   match self {
     :entry | :undone_entry => {
-      helpers.paste_list(other, namesakes)
+      paste_list(other, namesakes)
       if self == :undone_entry { other.click("Undo") }
     }
     :new_street => {
-      other.click("New street")
-      other.click("Replace it")
-      helpers.paste_list(other, namesakes)
+      replace_with_new_street(other)
+      paste_list(other, namesakes)
     }
-    :link => _ = helpers.open_link_to(namesakes)
+    :link => _ = open_link_to(namesakes)
     :undone_replacement => other.click("Undo")
     :redone_replacement => other.click("Redo")
     :stranger | :namesake => {
-      helpers.remove_in(other, "Ben")
-      helpers.paste_list(other, "Ada, {if self == :stranger { "Xi" } else { "Ben" }}, 2026-03-01")
+      remove_in(other, "Ben")
+      paste_list(other, "Ada, {if self == :stranger { "Xi" } else { "Ben" }}, 2026-03-01")
     }
   }
+}
+
+fn all_saved(tab: BrowserTab) -> List<(Text, Text)> {
+  tab.stored_keys(:local).map(key => (key, tab.stored(:local, key) else panic("{key} has no text")))
 }
 
 // Gives a tab in a browser of its own all that `other` has saved, as if it had been frozen.
 fn save_unheard(other: BrowserTab, frozen: BrowserTab) {
-  for key in other.stored_keys(:local) {
-    frozen.store(:local, key, other.stored(:local, key), is_heard: false)
-  }
+  for (key, text) in all_saved(other) { frozen.store(:local, key, text, is_heard: false) }
 }
 
 fn open_frozen_copy(other: BrowserTab) -> BrowserTab {
-  frozen = open_blank_tab(browser: "frozen")
-  frozen.set_frame_rate(5)
-  save_unheard(other, frozen)
-  frozen.visit("/")
-  frozen
+  open_street(browser: "frozen", stored: all_saved(other))
 }
 
 test "whatever another tab does, an open correction is made just if its neighbor is still there" {
@@ -319,21 +300,19 @@ test "after a save that this tab never heard of, a string's buttons work just if
 fn last_toast(tab: BrowserTab) -> Text { tab.texts(css(".toast"))[0].replace(" ×", "") }
 
 test "Undo and Redo say what they did to favors outside the period, by button or by key" {
-  tab = helpers.open_list("Ada, Ben, 2, 2026-03-01")
-  helpers.paste_list(tab, "Ada, Dev, 40, 2026-05-01")
-  helpers.choose(tab, "March 2026")
+  tab = open_list("Ada, Ben, 2, 2026-03-01")
+  paste_list(tab, "Ada, Dev, 40, 2026-05-01")
+  choose(tab, "March 2026")
   is_by_key = each(false, true)
   if is_by_key { tab.press("ctrl+z") } else { tab.click("Undo") }
   expect last_toast(tab) == "A change was undone. 40 favors went, counting every period."
   expect helpers.period(tab) == "March 2026" and bead_count(tab) == 2
   if is_by_key { tab.press("ctrl+shift+z") } else { tab.click("Redo") }
   expect last_toast(tab) == "A change was redone. 40 favors came back, counting every period."
-  helpers.choose(tab, "All time")
+  choose(tab, "All time")
   expect bead_count(tab) == 42
 
-  helpers.start_renaming(tab, "Ben")
-  tab.type("New name", "Benny")
-  tab.click("Save")
+  rename_in(tab, "Ben", "Benny")
   tab.click("Undo")
   expect last_toast(tab) == "A change was undone."
 }
@@ -356,7 +335,7 @@ table Change   | gain: Int {
 fn Change.make(self, tab: BrowserTab) {
   match self {
     :entry => hang(tab, "Uma", "Vic")
-    :list => helpers.paste_list(tab, "Uma, Vic, 999, 2025-01-01\nUma, Vic, 999, 2025-02-01")
+    :list => paste_list(tab, "Uma, Vic, 999, 2025-01-01\nUma, Vic, 999, 2025-02-01")
     :one_more => tab.click("One more from Ada to Ben")
     :one_fewer => tab.click("One fewer from Ada to Ben")
     :remove_all => tab.click("Remove all from Ada to Ben")
@@ -370,14 +349,10 @@ fn Change.make(self, tab: BrowserTab) {
       correction.begin(tab)
       correction.confirm(tab)
     }
-    :removal => helpers.remove_in(tab, "Ben")
-    :new_street => {
-      tab.click("New street")
-      tab.click("Replace it")
-    }
+    :removal => remove_in(tab, "Ben")
+    :new_street => replace_with_new_street(tab)
     :large_street => {
-      tab.click("Examples")
-      tab.click("Lantern Lane")
+      pick_example(tab, "Lantern Lane")
       tab.click("Replace it")
     }
   }
@@ -387,7 +362,7 @@ test "whatever the change, Undo and Redo say that they acted, and how the street
   set_time_limit(3m)
   made = each(Change.all)
   tab = open_saved("{ours}\nBen, Ada, 40, 2026-05-01")
-  helpers.choose(tab, "March 2026")
+  choose(tab, "March 2026")
   made.make(tab)
   for (button, done, gain) in [("Undo", "undone", -made.gain), ("Redo", "redone", made.gain)] {
     tab.click(button)

@@ -1,6 +1,7 @@
 import test_tabs { css }
 import ./helpers {
-  bead_count, beads_in, caption, hang, lift_everything, names, necklace, open_street,
+  bead_count, beads_in, caption, choose, hang, lift_everything, names, necklace, open_list,
+  open_new_street, open_street, pick_example, refusals,
 }
 
 with test_tabs
@@ -23,8 +24,7 @@ test "an example only replaces someone's own street if they agree, and that can 
   tab = open_street()
   hang(tab, "Ada", "Jun")
   for (answer, beads) in [("Keep mine", 63), ("Replace it", 17)] {
-    tab.click("Examples")
-    tab.click("Plum Court")
+    pick_example(tab, "Plum Court")
     tab.click(answer)
     expect bead_count(tab) == beads
   }
@@ -34,7 +34,7 @@ test "an example only replaces someone's own street if they agree, and that can 
 }
 
 test "the question is asked again if another tab has hung more favors than it spoke of" {
-  tab = helpers.open_list("Ada, Ben, 40")
+  tab = open_list("Ada, Ben, 40")
   tab.click("New street")
   hang(open_street(), "Ben", "Cleo", times: "2")
   tab.click("Replace it")
@@ -44,12 +44,11 @@ test "the question is asked again if another tab has hung more favors than it sp
 }
 
 test "a pasted list is hung whole or not at all, and outlasts its dialog" {
-  tab = open_street()
-  tab.click("New street")
+  tab = open_new_street()
   tab.click("Or paste a whole list")
   tab.type("List of favors", "Uma, Vic, 3\nVic, Uma, lots")
   tab.click("Hang them up")
-  expect tab.texts(css("form [role=alert]")) == ["Line 2: “lots” isn't a number from 1 to 999."]
+  expect refusals(tab) == ["Line 2: “lots” isn't a number from 1 to 999."]
   tab.type("List of favors", "Uma, Vic, 3\nVic, Uma, 2")
   tab.press("escape")
   expect bead_count(tab) == 0
@@ -61,15 +60,14 @@ test "a pasted list is hung whole or not at all, and outlasts its dialog" {
 
 test "the winter's example has a loop in each month, and a longer one in none of them" {
   tab = open_street()
-  tab.click("Examples")
-  tab.click("Winter Walk")
+  pick_example(tab, "Winter Walk")
   expect tab.texts(css(".necklace-list li:last-child .name-tag"))
     == ["Nia", "Omar", "Pia", "Raj", "Tova", "Uri"]
   for (month, members) in [
     ("November 2025", "Nia Omar"), ("December 2025", "Pia Raj Sam"), ("January 2026", "Tova Uri"),
     ("February 2026", "Nia Sam Uri"),
   ] {
-    helpers.choose(tab, month)
+    choose(tab, month)
     expect tab.texts(css(".necklace-list .name-tag")).join(" ") == members
   }
 }

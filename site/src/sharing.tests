@@ -1,7 +1,7 @@
 import test_tabs { css, open_blank_tab }
 import ./helpers {
-  bead_count, beads_in, choose, diary, hang, lift_everything, names, necklace, open_list,
-  open_street, period, the_list,
+  bead_count, beads_in, choose, diary, hang, lift_everything, names, necklace, necklaces, open_list,
+  open_new_street, open_street, period, pick_example, remove_in, share, the_list,
 }
 
 with test_tabs
@@ -10,9 +10,7 @@ with test_tabs
 fn shared_address() -> Text {
   tab = open_street(browser: "sender")
   hang(tab, "Ada", "Jun", times: "3")
-  tab.click("Share")
-  copied = tab.copied() else panic("nothing was copied")
-  "/#{copied.cut('#').1 else panic("the link has no street")}"
+  share(tab)
 }
 
 test "a friend who follows a link gets the street, and keeps their changes to it" {
@@ -36,10 +34,7 @@ test "wherever the page asks to replace a street, it says what would go and how 
   var tab = open_list("Ada, Ben, 40")
   match each("link", "example", "new") {
     "link" => tab = open_street(address: shared_address())
-    "example" => {
-      tab.click("Examples")
-      tab.click("Plum Court")
-    }
+    "example" => pick_example(tab, "Plum Court")
     else => tab.click("New street")
   }
 
@@ -58,18 +53,14 @@ test "a link that was cut short says so, and changes nothing" {
 }
 
 test "a link that only puts the houses in another order can be undone too" {
-  tab = open_street()
-  tab.click("New street")
+  tab = open_new_street()
   hang(tab, "Uma", "Vic")
-  tab.click("Share")
-  copied = tab.copied() else panic("nothing was copied")
+  address = share(tab)
 
-  tab.click("Given and received")
-  tab.click("Change Uma")
-  tab.click("Remove, with their favors")
+  remove_in(tab, "Uma")
   hang(tab, "Uma", "Vic")
 
-  again = open_street(address: "/#{copied.cut('#').1 else panic("the link has no street")}")
+  again = open_street(address: address)
   again.click("Replace it")
   expect names(again) == "Uma Vic" and not again.is_disabled("Undo")
   again.click("Undo")
@@ -102,12 +93,11 @@ test "a link keeps every date in another time zone, and leaves out the period" {
   sender = open_list(the_list)
   sent = diary(sender)
   choose(sender, "April 2026")
-  sender.click("Share")
-  copied = sender.copied() else panic("nothing was copied")
+  address = share(sender)
 
   friend = open_blank_tab(browser: "friend")
   friend.set_time_zone(each("Pacific/Pago_Pago", "Pacific/Kiritimati"))
-  friend.visit("/#{copied.cut('#').1 else panic("the link has no street")}")
+  friend.visit(address)
   expect period(friend) == "All time" and diary(friend) == sent and sent.size == 7
   friend.reload()
   expect diary(friend) == sent
@@ -148,5 +138,5 @@ test "an older save or link keeps both of İpek's houses, and new favors go to t
   expect beads_in(tab, ".strings") == "ab1 bc1 be1 db1" and tab.count(css(".necklace")) == 0
 
   hang(tab, "Ben", "ipek")
-  expect tab.texts(css(".necklace-list .members")) == ["İpek → Ben → İpek"]
+  expect necklaces(tab) == ["İpek → Ben → İpek"]
 }

@@ -1,5 +1,7 @@
 import test_tabs { BrowserTab, css }
-import ./helpers { caption, lift_everything, open_list, open_street, reads_forward }
+import ./helpers {
+  caption, lift_everything, necklace_sizes, open_list, open_menu, open_street, reads_forward,
+}
 
 with test_tabs
 
@@ -15,7 +17,7 @@ test "the list names each necklace's neighbors in the order that the help went" 
     == ["Cleo", "Elif", "Femi", "Hugo", "Cleo"]
   tab.type("Necklaces to lift", "1")
   test_tabs.wait(3s)
-  expect tab.texts(css(".necklace-list small")) == [
+  expect necklace_sizes(tab) == [
     "8 beads, 4 times around · lifted",
     "9 beads, 3 times around",
     "12 beads, 4 times around",
@@ -54,8 +56,7 @@ test "the spotlight goes off when its necklace is broken" {
 
 test "a neighbor can be picked from the table too, which needs no pointer" {
   tab = open_street()
-  tab.click("Given and received")
-  tab.click("Change Ines")
+  open_menu(tab, "Ines")
   tab.click("Show in the picture")
   expect caption(tab) == "Ines gave 4 favors and received 9."
 }

@@ -1,17 +1,11 @@
 import test_tabs { BrowserTab, css, role, wait }
 import ../helpers {
-  bead_count, beads_in, choose, column, lift_everything, names, open_list, open_street,
-  start_renaming, the_list, two_full_months,
+  bead_count, beads_in, choose, column, hang, lift_everything, names, open_link_to, open_list,
+  open_menu, open_street, remove_in, rename_in, save_name, start_renaming, the_list,
+  two_full_months,
 }
 
 with test_tabs
-
-fn open_menu_of(name: Str) -> BrowserTab {
-  tab = open_street()
-  tab.click(role(:tab, "Given and received"))
-  tab.click("Change {name}")
-  tab
-}
 
 test "the favors' table says where every bead is" {
   tab = open_street()
@@ -95,7 +89,7 @@ test "one more is refused once the street has no room for undated favors" {
   full = "The street has room for 999 favors with no date."
   tab = open_street()
   tab.type("When?", "")
-  helpers.hang(tab, "Ada", "Jun", times: "936")
+  hang(tab, "Ada", "Jun", times: "936")
   tab.click("One more from Ada to Ben")
   expect bead_count(tab) == 999 and not tab.is_visible(full)
   tab.click("One more from Ada to Ben")
@@ -103,8 +97,8 @@ test "one more is refused once the street has no room for undated favors" {
 }
 
 test "a neighbor who's removed takes their favors, and Undo brings it all back" {
-  tab = open_menu_of("Dev")
-  tab.click("Remove, with their favors")
+  tab = open_street()
+  remove_in(tab, "Dev")
   expect tab.is_visible("Removed Dev, and 19 favors.")
   expect names(tab) == "Ada Ben Cleo Elif Femi Greta Hugo Ines" and bead_count(tab) == 43
   tab.click("Undo")
@@ -112,25 +106,22 @@ test "a neighbor who's removed takes their favors, and Undo brings it all back" 
 }
 
 test "a neighbor can be renamed, but not to another's name" {
-  tab = open_menu_of("Ben")
-  tab.click("Rename")
-  tab.type("New name", "ada")
-  tab.click("Save")
+  tab = open_street()
+  rename_in(tab, "Ben", "ada")
   expect tab.is_visible(
     "Another neighbor has that name. To join the two, use “Merge into another neighbor”."
   )
-  tab.type("New name", "Benny")
-  tab.click("Save")
+  save_name(tab, "Benny")
   expect names(tab).starts_with("Ada Benny Cleo") and bead_count(tab) == 62
   tab.click("Undo")
   expect not tab.is_visible("New name")
 }
 
 test "a renaming is dropped if another tab removes that neighbor" {
-  tab = open_menu_of("Ben")
-  tab.click("Rename")
+  tab = open_street()
+  start_renaming(tab, "Ben")
   expect tab.is_visible("New name")
-  open_menu_of("Ben").click("Remove, with their favors")
+  remove_in(open_street(), "Ben")
   expect not tab.is_visible("New name")
 }
 
@@ -143,7 +134,7 @@ fn half_rename_ada() -> BrowserTab {
 
 test "a half-typed renaming stays open while another tab adds a neighbor" {
   tab = half_rename_ada()
-  helpers.hang(open_street(), "Ben", "Cleo")
+  hang(open_street(), "Ben", "Cleo")
   expect tab.value("New name") == "Adel"
   tab.click("Save")
   expect names(tab) == "Adel Ben Cleo" and bead_count(tab) == 2
@@ -151,10 +142,8 @@ test "a half-typed renaming stays open while another tab adds a neighbor" {
 
 test "a renaming closes when its neighbor is removed, and a newcomer keeps his name" {
   (tab, other) = (half_rename_ada(), open_street())
-  other.click("Given and received")
-  other.click("Change Ada")
-  other.click("Remove, with their favors")
-  helpers.hang(other, "Dev", "Ben")
+  remove_in(other, "Ada")
+  hang(other, "Dev", "Ben")
   expect not tab.is_visible("New name") and names(tab) == "Ben Dev"
 }
 
@@ -192,15 +181,14 @@ test "a renaming closes when another tab opens a street that has its own Ada" {
   tab = open_list("Ada, Ben, 2\nCleo, Ada")
   start_renaming(tab, "Ada")
   tab.type("New name", "Adele")
-  _ = helpers.open_link_to("Ada, Uma, 7")
+  _ = open_link_to("Ada, Uma, 7")
   expect not tab.is_visible("New name") and names(tab) == "Ada Uma"
 }
 
 test "a neighbor's menu closes when another tab opens a street that has someone in their turn" {
   tab = open_list("Ada, Ben, 2\nCleo, Ada")
-  tab.click("Given and received")
-  tab.click("Change Cleo")
+  open_menu(tab, "Cleo")
   expect tab.count(role(:menuitem)) == 4
-  _ = helpers.open_link_to("Vic, Uma\nXi, Uma, 9")
+  _ = open_link_to("Vic, Uma\nXi, Uma, 9")
   expect tab.count(role(:menuitem)) == 0 and names(tab) == "Vic Uma Xi" and bead_count(tab) == 10
 }

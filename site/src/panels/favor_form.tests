@@ -1,7 +1,8 @@
 import json
 import test_tabs { BrowserTab, css, open_blank_tab, role, wait }
 import ../helpers {
-  bad_date, bead_count, beads_in, caption, lift_everything, names, necklace, open_list, open_street,
+  bad_date, bead_count, beads_in, caption, diary, lift_everything, names, necklace, necklace_sizes,
+  open_list, open_new_street, open_street, press_keys, refusals, rename_in,
 }
 import ../rules/street { Street }
 
@@ -29,7 +30,7 @@ test "a mistake is explained, changes nothing and keeps what was typed" {
   tab = open_street()
   tab.type("When?", "")
   helpers.hang(tab, giver, receiver, times: times)
-  expect tab.texts(css("form [role=alert]")) == [message]
+  expect refusals(tab) == [message]
   expect tab.value("Who helped?") == giver
   expect bead_count(tab) == 62 and names(tab).ends_with("Ines")
 }
@@ -67,13 +68,11 @@ test "O'Neil has one house, whether a laptop or a phone typed the name" {
   expect tab.count(css(".necklace")) == 1 and beads_in(tab, necklace(1)) == "ab1 ba1"
 
   helpers.hang(tab, "O’Neil", "O‘Neil")
-  expect tab.texts(css("form [role=alert]")) == ["A favor takes two different neighbors."]
+  expect refusals(tab) == ["A favor takes two different neighbors."]
   helpers.hang(tab, "ONeil", "Ben")
   expect names(tab) == "O'Neil Ben ONeil"
 
-  helpers.start_renaming(tab, "Ben")
-  tab.type("New name", "OʼNeil")
-  tab.click("Save")
+  rename_in(tab, "Ben", "OʼNeil")
   expect tab.is_visible(
     "Another neighbor has that name. To join the two, use “Merge into another neighbor”."
   )
@@ -108,8 +107,7 @@ test "When? starts at the user's own today" {
 }
 
 test "When? stays after an entry, and may be emptied" {
-  tab = open_street()
-  tab.click("New street")
+  tab = open_new_street()
   for when in ["2026-04-02", ""] {
     tab.type("When?", when)
     helpers.hang(tab, "Ada", "Ben", times: "2")
@@ -123,7 +121,7 @@ test "a date outside 2000 to 2099 is refused" {
   tab = open_street()
   tab.type("When?", each("1999-12-31", "2100-01-01"))
   helpers.hang(tab, "Ada", "Jun")
-  expect tab.texts(css("form [role=alert]")) == ["A date has to be from 2000 to 2099."]
+  expect refusals(tab) == ["A date has to be from 2000 to 2099."]
   expect bead_count(tab) == 62
 }
 
@@ -144,19 +142,18 @@ test "a half-erased date, or a year of two digits, isn't taken for no date" {
 
 test "31 April is refused until it's corrected, though it was typed before the names" {
   set_time_limit(2m)
-  tab = open_street()
-  tab.click("New street")
-  helpers.press_keys(tab, "When?", "0 4 3 1 2 0 2 6")
+  tab = open_new_street()
+  press_keys(tab, "When?", "0 4 3 1 2 0 2 6")
   tab.click("Who helped?")
   helpers.hang(tab, "Uma", "Vic")
-  expect names(tab) == "" and tab.texts(css("form [role=alert]")) == [bad_date]
+  expect names(tab) == "" and refusals(tab) == [bad_date]
   tab.click("Hang it up")
-  expect names(tab) == "" and tab.texts(css("form [role=alert]")) == [bad_date]
+  expect names(tab) == "" and refusals(tab) == [bad_date]
   expect (tab.value("Who helped?"), tab.value("Helped whom?")) == ("Uma", "Vic")
 
-  helpers.press_keys(tab, "When?", "0 4 3 0")
+  press_keys(tab, "When?", "0 4 3 0")
   tab.click("Hang it up")
-  expect helpers.diary(tab) == ["30 April 2026, Uma, Vic, 1"]
+  expect diary(tab) == ["30 April 2026, Uma, Vic, 1"]
 }
 
 test "İpek, Işık and Anne-Marie have one house each, whatever the case or the hyphen" {
@@ -166,7 +163,7 @@ test "İpek, Işık and Anne-Marie have one house each, whatever the case or the
     "İpek, Ben\nBen, ipek\nIşık, Ben\nBen, IŞIK\nAnne-Marie, Ben\nBen, Anne{hyphen}Marie"
   )
   expect names(tab) == "İpek Ben Işık Anne-Marie" and bead_count(tab) == 6
-  expect tab.texts(css(".necklace-list small")) == List.filled(3, Text("2 beads, once around"))
+  expect necklace_sizes(tab) == List.filled(3, Text("2 beads, once around"))
   helpers.hang(tab, "Anne Marie", "Ben")
   expect names(tab) == "İpek Ben Işık Anne-Marie Anne Marie"
 }

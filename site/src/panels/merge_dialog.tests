@@ -1,7 +1,8 @@
 import test_tabs { BrowserTab, css, role }
 import ../helpers {
-  bead_count, beads_in, choose, column, diary, hang, names, open_list, open_street, period,
-  pick_to_merge_into, remove_in, start_merging, start_renaming,
+  bead_count, beads_in, choose, column, diary, hang, lift_everything, merge_in, names,
+  necklace_sizes, necklaces, open_list, open_menu, open_new_street, open_street, period,
+  pick_to_merge_into, propose_merge, refusals, remove_in, rename_in, share, start_merging,
 }
 
 with test_tabs
@@ -17,30 +18,11 @@ const misspelled = """
 
 const favors_between = "Nobody can help themselves, so first remove the favors between these two."
 
-fn ask(tab: BrowserTab, stray: Str, kept: Str) {
-  start_merging(tab, stray)
-  pick_to_merge_into(tab, kept)
-}
-
-fn merge_in(tab: BrowserTab, stray: Str, kept: Str) {
-  ask(tab, stray, kept)
-  tab.click("Merge")
-}
-
-fn share(tab: BrowserTab) -> Text {
-  tab.click("Share")
-  "/#{tab.copied()?.cut('#').1 else panic("no link was copied")}"
-}
-
-fn necklaces(tab: BrowserTab) -> List<Text> { tab.texts(css(".necklace-list .members")) }
-fn necklace_sizes(tab: BrowserTab) -> List<Text> { tab.texts(css(".necklace-list small")) }
-fn alerts(tab: BrowserTab) -> List<Text> { tab.texts(css("form [role=alert]")) }
-
 test "a merge counts every period, closes a necklace, and leaves the period on show" {
   tab = open_list(misspelled)
   choose(tab, "March 2026")
   expect bead_count(tab) == 4 and necklaces(tab).is_empty()
-  ask(tab, "Cloe", "Cleo")
+  propose_merge(tab, "Cloe", "Cleo")
   expect tab.is_visible("5 favors would move, counting every period, and Cloe’s house would go.")
   tab.click("Merge")
   expect tab.is_visible("Merged Cloe into Cleo, and 5 favors moved.")
@@ -121,11 +103,11 @@ test "a merge offers everyone else, needs a pick, and changes nothing if it's ca
   before = tab.stored(:local, "street")
   start_merging(tab, "Cloe")
   tab.click("Merge")
-  expect alerts(tab) == ["Say whom to merge them into."]
+  expect refusals(tab) == ["Say whom to merge them into."]
   tab.click("Into whom?")
   expect tab.texts(css("[role=option]")) == ["Ada", "Ben", "Cleo", "Dev"]
   tab.click(role(:option, "Cleo"))
-  expect alerts(tab).is_empty()
+  expect refusals(tab).is_empty()
   tab.click("Cancel")
   expect not tab.is_visible("Merge") and tab.stored(:local, "street") == before
   tab.click("Undo")
@@ -134,8 +116,7 @@ test "a merge offers everyone else, needs a pick, and changes nothing if it's ca
 
 test "a neighbor who lives alone has nobody to be merged into" {
   tab = open_list("Ada, Ben")
-  tab.click("Given and received")
-  tab.click("Change Ben")
+  open_menu(tab, "Ben")
   expect tab.is_visible("Merge into another neighbor")
   tab.click("Remove, with their favors")
   tab.click("Change Ada")
@@ -147,7 +128,7 @@ test "two who have favors between them, in any period, are merged only once thos
   before = tab.stored(:local, "street")
   choose(tab, "March 2026")
   merge_in(tab, "Cloe", "Cleo")
-  expect alerts(tab) == ["{favors_between} 2 favors are in May 2026, 1 under “No date”."]
+  expect refusals(tab) == ["{favors_between} 2 favors are in May 2026, 1 under “No date”."]
   expect tab.stored(:local, "street") == before
 
   tab.click("Cancel")
@@ -161,10 +142,8 @@ test "two who have favors between them, in any period, are merged only once thos
 
 test "renaming to a name that's taken is refused, and points to merging" {
   tab = open_list(misspelled)
-  start_renaming(tab, "Cloe")
-  tab.type("New name", "cleo")
-  tab.click("Save")
-  expect tab.has_text(css("form [role=alert]"), "use “Merge into another neighbor”")
+  rename_in(tab, "Cloe", "cleo")
+  expect refusals(tab) is [refusal] and refusal.contains("use “Merge into another neighbor”")
   expect names(tab) == "Ada Ben Cloe Cleo Dev"
 }
 
@@ -175,10 +154,10 @@ fn changed(name: Str) -> List<Text> {
 test "a newcomer who takes the picked neighbor's turn gets nothing, unless they're picked anew" {
   newcomer = each("Elif", "Cleo")
   (tab, other) = (open_list(misspelled), open_street())
-  ask(tab, "Cloe", "Cleo")
+  propose_merge(tab, "Cloe", "Cleo")
   remove_in(other, "Cleo")
   hang(other, newcomer, "Ada")
-  expect alerts(tab) == changed("Cleo")
+  expect refusals(tab) == changed("Cleo")
   tab.click("Merge")
   expect names(other) == "Ada Ben Cloe Dev {newcomer}"
   expect column(other, 2) == "2 1 3 1 1" and column(other, 3) == "1 2 2 3 0"
@@ -192,36 +171,31 @@ test "a newcomer who takes the picked neighbor's turn gets nothing, unless they'
 test "a merge is off once another tab removes, renames or merges its neighbor, even if that's undone" {
   set_time_limit(2m)
   (tab, other) = (open_list(misspelled), open_street())
-  ask(tab, "Cloe", "Cleo")
+  propose_merge(tab, "Cloe", "Cleo")
   match each("remove", "rename", "merge") {
     "remove" => remove_in(other, "Cloe")
     "merge" => merge_in(other, "Cloe", "Ada")
-    else => {
-      start_renaming(other, "Cloe")
-      other.type("New name", "CLOE")
-      other.click("Save")
-    }
+    else => rename_in(other, "Cloe", "CLOE")
   }
 
   other.click("Undo")
-  expect alerts(tab) == changed("Cloe") and tab.is_disabled("Merge")
+  expect refusals(tab) == changed("Cloe") and tab.is_disabled("Merge")
   expect not tab.is_visible("Into whom?") and names(tab) == "Ada Ben Cloe Cleo Dev"
 }
 
 test "a merge is off once another tab replaces the street, even with one of the same names" {
-  sender = open_street(browser: "sender")
-  sender.click("New street")
+  sender = open_new_street(browser: "sender")
   hang(sender, "Cloe", "Ada", times: "7")
   hang(sender, "Ada", "Cleo")
   tab = open_list("Cloe, Ada\nAda, Cleo")
-  ask(tab, "Cloe", "Cleo")
+  propose_merge(tab, "Cloe", "Cleo")
   open_street(address: share(sender)).click("Replace it")
-  expect bead_count(tab) == 8 and alerts(tab) == changed("Cloe") and tab.is_disabled("Merge")
+  expect bead_count(tab) == 8 and refusals(tab) == changed("Cloe") and tab.is_disabled("Merge")
 }
 
 test "a merge stays open through another tab's entries, and takes them in" {
   (tab, other) = (open_list(misspelled), open_street())
-  ask(tab, "Cloe", "Cleo")
+  propose_merge(tab, "Cloe", "Cleo")
   hang(other, "Elif", "Cloe", times: "2")
   expect tab.is_visible("7 favors would move, counting every period, and Cloe’s house would go.")
   tab.click("Merge")
@@ -243,10 +217,10 @@ test "whatever another tab saves, heard or not, a merge never falls on other nei
   (save, is_heard) =
     (`{"favors":[{"helper":0,"helped":1}],"names":[` + houses + "]}", each(true, false))
   tab = open_list("Cloe, Ada\nAda, Cleo")
-  ask(tab, "Cloe", "Cleo")
+  propose_merge(tab, "Cloe", "Cleo")
   tab.store(:local, "street", save, is_heard: is_heard)
   if not is_heard { tab.click("Merge") }
-  expect alerts(tab) == changed(lost)
+  expect refusals(tab) == changed(lost)
   if not tab.is_disabled("Merge") { tab.click("Merge") }
   expect tab.stored(:local, "street") == save
 }
@@ -254,10 +228,10 @@ test "whatever another tab saves, heard or not, a merge never falls on other nei
 test "a favor between the two that this tab hasn't heard of stops the merge too" {
   save = `{"favors":[{"helper":2,"helped":0}],"names":[[0,"Cloe"],[1,"Ada"],[2,"Cleo"]]}`
   tab = open_list("Cloe, Ada\nAda, Cleo")
-  ask(tab, "Cloe", "Cleo")
+  propose_merge(tab, "Cloe", "Cleo")
   tab.store(:local, "street", save, is_heard: false)
   tab.click("Merge")
-  expect alerts(tab) == ["{favors_between} 1 favor is under “No date”."]
+  expect refusals(tab) == ["{favors_between} 1 favor is under “No date”."]
   expect tab.stored(:local, "street") == save
 }
 
@@ -276,10 +250,10 @@ test "the fullest street can be merged, with its last house in reach on a phone"
 
 test "no favors are said to move while two who helped each other are picked" {
   tab = open_list("Ada, Ben, 4\nBen, Cleo, 2\nDev, Ada")
-  ask(tab, "Ben", "Ada")
+  propose_merge(tab, "Ben", "Ada")
   expect not tab.has_text(css("dialog"), "would move")
   tab.click("Merge")
-  expect alerts(tab).size == 1 and not tab.has_text(css("dialog"), "would move")
+  expect refusals(tab).size == 1 and not tab.has_text(css("dialog"), "would move")
   pick_to_merge_into(tab, "Dev")
   expect tab.is_visible("6 favors would move, counting every period, and Ben’s house would go.")
 }
@@ -290,12 +264,12 @@ test "whoever is picked, the dialog promises just the favors that the merge then
   kept = each(["Ada", "Ben", "Cloe", "Cleo", "Dev"].filter(name => name != stray))
   tab = open_list(misspelled)
   choose(tab, "April 2026")
-  ask(tab, stray, kept)
+  propose_merge(tab, stray, kept)
   promised = tab.texts(css("dialog p"))
     .filter(line => line.contains(" would move"))
     .map(line => Text(line.cut_text(" would move").0))
   tab.click("Merge")
-  if alerts(tab).is_empty() {
+  if refusals(tab).is_empty() {
     expect promised.size == 1
       and tab.is_visible("Merged {stray} into {kept}, and {promised[0]} moved.")
   } else {
@@ -306,7 +280,7 @@ test "whoever is picked, the dialog promises just the favors that the merge then
 test "a zero-width space before Ada takes no letter from her charm" {
   tab = open_list("\u{200b}Ada, Ben, 4\nBen, Cleo, 2\nDev, Ada")
   merge_in(tab, "Ben", "Dev")
-  helpers.lift_everything(tab)
+  lift_everything(tab)
   expect necklaces(tab).map(story => story.replace("\u{200b}", "")) == ["Ada → Dev → Ada"]
   expect necklace_sizes(tab) == ["2 beads, once around · lifted"]
   expect tab.texts(css(".necklace .charm")) == ["Ad", "De"]

@@ -1,7 +1,7 @@
 import test_tabs { BrowserTab, css, wait }
 import ../helpers {
   bead_count, beads_in, caption, choose, choose_months, hang, lift_everything, names, necklace,
-  open_list, open_street, period, the_list, two_full_months,
+  open_list, open_street, period, pick_example, refusals, remove_in, the_list, two_full_months,
 }
 
 with test_tabs
@@ -75,9 +75,7 @@ test "corrections touch only the period, but a neighbor who's removed takes favo
   expect tab.is_visible("Removed 3 favors from Ada to Ben.")
   expect count_in(tab, "April 2026") == 4 and count_in(tab, "March 2026") == 2
 
-  tab.click("Given and received")
-  tab.click("Change Dev")
-  tab.click("Remove, with their favors")
+  remove_in(tab, "Dev")
   expect tab.is_visible("Removed Dev, and 4 favors.") and count_in(tab, "All time") == 6
 }
 
@@ -112,8 +110,7 @@ test "every tab goes to All time when the street is replaced, and the question c
   (tab, other) = (open_list(the_list), open_street())
   choose(tab, "March 2026")
   choose(other, "No date")
-  tab.click("Examples")
-  tab.click("Plum Court")
+  pick_example(tab, "Plum Court")
   expect tab.has_text(css("dialog"), "so 12 favors would go")
   tab.click("Replace it")
   wait(1s)
@@ -125,10 +122,7 @@ test "every tab goes to All time when the street is replaced, and the question c
 test "a tab that slept through a replacement goes to All time when it comes back" {
   (tab, other) = (open_list(the_list), open_street(browser: "other"))
   choose(tab, "March 2026")
-  for example in ["Harbor Row", "Plum Court"] {
-    other.click("Examples")
-    other.click(example)
-  }
+  for example in ["Harbor Row", "Plum Court"] { pick_example(other, example) }
 
   tab.hide()
   for key in ["street", "replacements"] {
@@ -178,14 +172,14 @@ test "a street that's too large for All time opens on its latest month, and says
   }
 
   choose_months(tab, "2026-01", "2026-02")
-  expect tab.texts(css("form [role=alert]"))
+  expect refusals(tab)
     == ["January 2026 to February 2026 has 1,599 favors, and the picture has room for 999."]
   tab.click("Cancel")
   expect period(tab) == "February 2026" and bead_count(tab) == 600
 
   tab.type("When?", "2026-01-31")
   hang(tab, "Ben", "Ada")
-  expect tab.texts(css("form [role=alert]")) == ["A month has room for 999 favors."]
+  expect refusals(tab) == ["A month has room for 999 favors."]
   tab.type("When?", "2026-03-01")
   hang(tab, "Ben", "Ada")
   expect period(tab) == "February 2026"
@@ -215,6 +209,6 @@ test "a street takes 5,000 favors, and refuses one more" {
   )
   expect period(tab) == "May 2026" and bead_count(tab) == 999
   hang(tab, "Ben", "Ada")
-  expect tab.texts(css("form [role=alert]")) == ["The street has room for 5,000 favors."]
+  expect refusals(tab) == ["The street has room for 5,000 favors."]
   expect count_in(tab, "No date") == 5
 }

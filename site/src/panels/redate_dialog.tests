@@ -1,35 +1,26 @@
 import test_tabs { BrowserTab, css }
 import ../helpers {
-  bead_count, beads_in, choose, diary, lift_everything, necklace, open_list, open_street, period,
+  bead_count, beads_in, choose, diary, lift_everything, necklace, open_list, open_street,
+  paste_list, period, refusals, remove_in, replace_with_new_street, save_date, start_redating,
   the_list, two_full_months,
 }
 
 with test_tabs
 
-fn start(tab: BrowserTab, row: Str) {
-  tab.click("Diary")
-  tab.click("Change the date {row}")
-}
-
-fn save(tab: BrowserTab, date: Str) {
-  tab.type("New date", date)
-  tab.click("Save")
-}
-
 test "a row can be given a date or moved, which merges it and changes no bead of All time" {
   tab = open_list(the_list)
   choose(tab, "No date")
-  start(tab, "from Cleo to Dev, No date")
-  save(tab, "2026-03-14")
+  start_redating(tab, "from Cleo to Dev, No date")
+  save_date(tab, "2026-03-14")
   expect period(tab) == "No date" and bead_count(tab) == 0
   expect tab.is_visible("The date is now 14 March 2026. 3 favors are in March 2026.")
   choose(tab, "March 2026")
   expect bead_count(tab) == 7
 
   choose(tab, "All time")
-  start(tab, "from Ada to Ben, 20 April 2026")
+  start_redating(tab, "from Ada to Ben, 20 April 2026")
   expect tab.value("New date") == "2026-04-20"
-  save(tab, "2026-03-01")
+  save_date(tab, "2026-03-01")
   expect tab.is_visible("The date is now 1 March 2026.")
   expect diary(tab).size == 6 and diary(tab)[4] == "1 March 2026, Ada, Ben, 3"
   lift_everything(tab)
@@ -40,8 +31,8 @@ test "a date can be cleared, and Undo and Redo keep the dates" {
   tab = open_list(the_list)
   choose(tab, "April 2026")
   before = diary(tab)
-  start(tab, "from Ben to Ada, 1 April 2026")
-  if each(false, true) { save(tab, "") } else { tab.click("Clear the date") }
+  start_redating(tab, "from Ben to Ada, 1 April 2026")
+  if each(false, true) { save_date(tab, "") } else { tab.click("Clear the date") }
   expect tab.is_visible("The date is cleared. 3 favors are under “No date”.")
   tab.click("Undo")
   expect diary(tab) == before
@@ -52,28 +43,28 @@ test "a date can be cleared, and Undo and Redo keep the dates" {
 test "a row can't move to a full month or a far year, but can move within a full month" {
   set_time_limit(2m)
   tab = open_list(two_full_months)
-  start(tab, "from Ben to Ada, 10 February 2026")
+  start_redating(tab, "from Ben to Ada, 10 February 2026")
   for (date, reason) in [
     ("2026-01-31", "A month has room for 999 favors."),
     ("2100-01-01", "A date has to be from 2000 to 2099."),
   ] {
-    save(tab, date)
-    expect tab.texts(css("form [role=alert]")) == [reason] and bead_count(tab) == 600
+    save_date(tab, date)
+    expect refusals(tab) == [reason] and bead_count(tab) == 600
   }
 
   tab.click("Cancel")
   choose(tab, "January 2026")
-  start(tab, "from Ada to Ben, 10 January 2026")
-  save(tab, "2026-01-31")
+  start_redating(tab, "from Ada to Ben, 10 January 2026")
+  save_date(tab, "2026-01-31")
   expect diary(tab) == ["31 January 2026, Ada, Ben, 999"]
 }
 
 test "a new date takes in what another tab has added to its row" {
   tab = open_list("Ada, Ben, 2026-03-01")
-  start(tab, "from Ada to Ben, 1 March 2026")
+  start_redating(tab, "from Ada to Ben, 1 March 2026")
   other = open_street()
   other.click("One more from Ada to Ben")
-  save(tab, "2026-03-02")
+  save_date(tab, "2026-03-02")
   expect diary(other) == ["2 March 2026, Ada, Ben, 2"]
 }
 
@@ -86,9 +77,9 @@ test "whatever another tab saves, a new date never falls on other favors" {
   )
   other = `{"names":[` + houses + `],"favors":[{"helper":0,"helped":1,"day":"` + date + `"}]}`
   tab = open_list("Ada, Ben, 2026-03-01")
-  start(tab, "from Ada to Ben, 1 March 2026")
+  start_redating(tab, "from Ada to Ben, 1 March 2026")
   tab.store(:local, "street", other, is_heard: each(true, false))
-  save(tab, "2026-03-02")
+  save_date(tab, "2026-03-02")
   expect tab.is_visible("Those favors are no longer here as they were.")
   expect tab.stored(:local, "street") == other
 }
@@ -97,23 +88,22 @@ const gone = "Those favors are no longer here as they were."
 
 test "a new date doesn't fall on the same row of another tab's new street" {
   (tab, other) = (open_list("Ada, Ben, 2, 2026-03-01"), open_street())
-  start(tab, "from Ada to Ben, 1 March 2026")
-  other.click("New street")
-  other.click("Replace it")
-  helpers.paste_list(other, "Ada, Ben, 7, 2026-03-01\nUma, Vic")
-  save(tab, "2026-05-05")
+  start_redating(tab, "from Ada to Ben, 1 March 2026")
+  replace_with_new_street(other)
+  paste_list(other, "Ada, Ben, 7, 2026-03-01\nUma, Vic")
+  save_date(tab, "2026-05-05")
   expect diary(other) == ["1 March 2026, Ada, Ben, 7", "No date, Uma, Vic, 1"]
   expect tab.is_visible(gone)
 }
 
 test "a new date takes in a pasted row, unless its own or a neighbor was removed first" {
   (tab, other) = (open_list("Ada, Ben, 2, 2026-03-01"), open_street())
-  start(tab, "from Ada to Ben, 1 March 2026")
+  start_redating(tab, "from Ada to Ben, 1 March 2026")
   removed = each("nothing", "Ben", "the row")
-  if removed == "Ben" { helpers.remove_in(other, "Ben") }
+  if removed == "Ben" { remove_in(other, "Ben") }
   if removed == "the row" { other.click("Remove all from Ada to Ben") }
-  helpers.paste_list(other, "Ada, Ben, 7, 2026-03-01")
-  save(tab, "2026-05-05")
+  paste_list(other, "Ada, Ben, 7, 2026-03-01")
+  save_date(tab, "2026-05-05")
   if removed == "nothing" {
     expect diary(other) == ["5 May 2026, Ada, Ben, 9"]
     return
@@ -121,7 +111,7 @@ test "a new date takes in a pasted row, unless its own or a neighbor was removed
 
   expect diary(other) == ["1 March 2026, Ada, Ben, 7"] and tab.is_visible(gone)
   tab.click("Cancel")
-  start(tab, "from Ada to Ben, 1 March 2026")
-  save(tab, "2026-05-05")
+  start_redating(tab, "from Ada to Ben, 1 March 2026")
+  save_date(tab, "2026-05-05")
   expect diary(other) == ["5 May 2026, Ada, Ben, 7"]
 }

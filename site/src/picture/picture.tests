@@ -1,6 +1,6 @@
 // Those that ask where things are on the screen run in a real browser.
 import test_tabs { css }
-import ../helpers { caption, lift_everything, open_list, open_street }
+import ../helpers { caption, lift_everything, open_list, open_street, rename_in }
 
 with test_tabs
 
@@ -68,9 +68,7 @@ test "a charm's three characters fit inside its ring, however wide they are" {
 test "a nameplate and a charm are shortened again once their rival is renamed" {
   tab = open_list("Maple Street 12, Maple Street 14\nMaple Street 14, Maple Street 12")
   lift_everything(tab)
-  helpers.start_renaming(tab, "Maple Street 14")
-  tab.type("New name", "Ben")
-  tab.click("Save")
+  rename_in(tab, "Maple Street 14", "Ben")
   expect tab.texts(css(".name")) == ["Maple Stree…", "Ben"]
   expect tab.texts(css(".charm")) == ["M1", "Be"]
 }
