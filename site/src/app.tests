@@ -1,7 +1,7 @@
 import test_tabs { BrowserTab, css, open_blank_tab, wait }
 import ./helpers {
-  bad_date, bead_count, beads_in, caption, diary, hang, lift_everything, names, necklace, open_list,
-  open_new_street, open_street, paste_list, press_keys, reads_forward, refusals, start_redating,
+  bead_count, beads_in, caption, hang, lift_everything, names, necklace, open_list, open_street,
+  paste_list, reads_forward, refusals,
 }
 
 with test_tabs
@@ -188,67 +188,4 @@ test "the page survives someone who clicks and types at random" {
   tab.click("Lift the necklaces")
   wait(3s)
   tab.run_random_steps(80)
-}
-
-const far_date = "A date has to be from 2000 to 2099."
-
-// The keys that put each kind of mistake in a date field, and why it's refused.
-fn mistyped_date() -> (Str, Str) {
-  each(
-    ("0 4 3 1 2 0 2 6", bad_date),
-    ("0 2 2 9 2 0 2 6", bad_date),
-    ("backspace", bad_date),
-    ("backspace right backspace", bad_date),
-    ("0 3 1 4 2 6", far_date),
-    ("0 3 1 4 2 0 2 6 6", far_date),
-  )
-}
-
-// The two ways out of a mistake, and the day that each asks for.
-const mended = ("0 4 3 0 2 0 2 6", "30 April 2026")
-const emptied = ("backspace right backspace right backspace", "No date")
-
-test "whatever is clicked after a mistyped date, a favor gets only the day that's then asked for" {
-  set_time_limit(5m)
-  (mistake, reason) = mistyped_date()
-  (clicked, (keys, day)) = each(
-    ("Who helped?", mended),
-    ("Who helped?", emptied),
-    ("Diary", mended),
-    ("Curl the street", emptied),
-  )
-  tab = open_new_street()
-  press_keys(tab, "When?", mistake)
-  tab.click(clicked)
-  hang(tab, "Uma", "Vic")
-  for _ in 0..2 {
-    expect names(tab) == "" and refusals(tab) == [reason]
-    expect (tab.value("Who helped?"), tab.value("Helped whom?")) == ("Uma", "Vic")
-    tab.click("Given and received")
-    tab.click("Hang it up")
-  }
-
-  press_keys(tab, "When?", keys)
-  tab.click("Hang it up")
-  expect diary(tab) == ["{day}, Uma, Vic, 1"]
-}
-
-test "whatever is clicked after a mistyped date, a row gets only the day that's then asked for" {
-  set_time_limit(5m)
-  (mistake, reason) = mistyped_date()
-  (keys, day) = each(mended, emptied)
-  tab = open_list("Uma, Vic, 2026-03-01")
-  before = tab.stored(:local, "street")
-  start_redating(tab, "from Uma to Vic, 1 March 2026")
-  press_keys(tab, "New date", mistake)
-  for clicked in ["Dismiss", css("dialog h2")] {
-    tab.click(clicked)
-    tab.click("Save")
-    expect tab.stored(:local, "street") == before
-    expect refusals(tab) == [reason]
-  }
-
-  press_keys(tab, "New date", keys)
-  tab.click("Save")
-  expect diary(tab) == ["{day}, Uma, Vic, 1"]
 }

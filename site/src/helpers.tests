@@ -109,6 +109,16 @@ pub const the_list = """
   Cleo, Dev, 3
   """
 
+// Cloe is a slip for Cleo.
+pub const misspelled = """
+  Ada, Ben, 2, 2026-03-01
+  Ben, Cloe, 2026-03-14
+  Cleo, Ada, 2026-03-31
+  Cleo, Dev, 2026-04-02
+  Cloe, Dev, 3, 2026-04-02
+  Dev, Cloe
+  """
+
 pub const two_full_months = "Ada, Ben, 999, 2026-01-10\nBen, Ada, 600, 2026-02-10\nAda, Ben, 5"
 
 pub fn period(tab: BrowserTab) -> Text { tab.texts(css("#period"))[0] }
@@ -218,12 +228,3 @@ pub fn reads_forward(line: Str) -> Bool {
 
   open_isolates == 0
 }
-
-// Presses keys such as "0 4 right backspace" in a date field, which begins with the month.
-pub fn press_keys(tab: BrowserTab, field: Str, keys: Str) {
-  tab.focus(field)
-  for key in keys.words() { tab.press(key) }
-}
-
-pub const bad_date =
-  "That date is unfinished, or isn’t on the calendar. Correct it, or empty it for no date."

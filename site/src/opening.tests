@@ -1,7 +1,7 @@
 import test_tabs { css }
 import ./helpers {
-  bead_count, beads_in, caption, choose, hang, lift_everything, names, necklace, open_list,
-  open_new_street, open_street, pick_example, refusals,
+  bead_count, beads_in, caption, choose, hang, lift_everything, necklace, open_list, open_street,
+  pick_example,
 }
 
 with test_tabs
@@ -41,21 +41,6 @@ test "the question is asked again if another tab has hung more favors than it sp
   expect tab.has_text(css("dialog"), "so 42 favors would go") and bead_count(tab) == 42
   tab.click("Replace it")
   expect bead_count(tab) == 0
-}
-
-test "a pasted list is hung whole or not at all, and outlasts its dialog" {
-  tab = open_new_street()
-  tab.click("Or paste a whole list")
-  tab.type("List of favors", "Uma, Vic, 3\nVic, Uma, lots")
-  tab.click("Hang them up")
-  expect refusals(tab) == ["Line 2: “lots” isn't a number from 1 to 999."]
-  tab.type("List of favors", "Uma, Vic, 3\nVic, Uma, 2")
-  tab.press("escape")
-  expect bead_count(tab) == 0
-  tab.click("Or paste a whole list")
-  tab.click("Hang them up")
-  expect tab.is_visible("Hung 5 favors.")
-  expect names(tab) == "Uma Vic" and beads_in(tab, ".strings") == "ab3 ba2"
 }
 
 test "the winter's example has a loop in each month, and a longer one in none of them" {

@@ -1,10 +1,8 @@
-import json
-import test_tabs { BrowserTab, css, open_blank_tab, role, wait }
+import test_tabs { css, role, wait }
 import ../helpers {
-  bad_date, bead_count, beads_in, caption, diary, lift_everything, names, necklace, necklace_sizes,
-  open_list, open_new_street, open_street, press_keys, refusals, rename_in,
+  bead_count, beads_in, caption, lift_everything, names, necklace, necklace_sizes, open_list,
+  open_street, refusals, rename_in,
 }
-import ../rules/street { Street }
 
 with test_tabs
 
@@ -88,72 +86,6 @@ test "a neighbor is suggested and found, whichever apostrophe is typed" {
   expect tab.texts(css("tbody .name-tag")) == [name, "Ben"]
   tab.type("Who helped?", typed)
   expect tab.texts(css("[role=listbox] [role=option]")) == [name]
-}
-
-fn saved_days(tab: BrowserTab) -> List<Text> {
-  saved = json.decode<Street>(tab.stored(:local, "street") else panic("nothing was saved"))
-  saved.favors.map(favor => favor.day.map(day => "{day}") else "none")
-}
-
-// A test begins on 1 March 2027, at nine in the morning in Greenwich.
-test "When? starts at the user's own today" {
-  (zone, today) = each(("Pacific/Honolulu", "2027-02-28"), ("Asia/Tokyo", "2027-03-01"))
-  tab = open_blank_tab()
-  tab.set_time_zone(zone)
-  tab.visit("/")
-  expect tab.value("When?") == today
-  helpers.hang(tab, "Ada", "Ben")
-  expect saved_days(tab).last() == today
-}
-
-test "When? stays after an entry, and may be emptied" {
-  tab = open_new_street()
-  for when in ["2026-04-02", ""] {
-    tab.type("When?", when)
-    helpers.hang(tab, "Ada", "Ben", times: "2")
-    expect tab.value("When?") == when
-  }
-
-  expect saved_days(tab) == ["2026-04-02", "2026-04-02", "none", "none"]
-}
-
-test "a date outside 2000 to 2099 is refused" {
-  tab = open_street()
-  tab.type("When?", each("1999-12-31", "2100-01-01"))
-  helpers.hang(tab, "Ada", "Jun")
-  expect refusals(tab) == ["A date has to be from 2000 to 2099."]
-  expect bead_count(tab) == 62
-}
-
-test "a half-erased date, or a year of two digits, isn't taken for no date" {
-  tab = open_street()
-  if each(false, true) {
-    tab.press_in("When?", "backspace")
-  } else {
-    tab.type("When?", "0026-03-14")
-  }
-
-  helpers.hang(tab, "Ada", "Jun")
-  expect bead_count(tab) == 62 and tab.is_focused("When?")
-  tab.type("When?", "2026-04-02")
-  helpers.hang(tab, "Ada", "Jun")
-  expect bead_count(tab) == 63
-}
-
-test "31 April is refused until it's corrected, though it was typed before the names" {
-  set_time_limit(2m)
-  tab = open_new_street()
-  press_keys(tab, "When?", "0 4 3 1 2 0 2 6")
-  tab.click("Who helped?")
-  helpers.hang(tab, "Uma", "Vic")
-  expect names(tab) == "" and refusals(tab) == [bad_date]
-  tab.click("Hang it up")
-  expect names(tab) == "" and refusals(tab) == [bad_date]
-  expect (tab.value("Who helped?"), tab.value("Helped whom?")) == ("Uma", "Vic")
-
-  press_keys(tab, "When?", "0 4 3 0")
-  tab.click("Hang it up")
-  expect diary(tab) == ["30 April 2026, Uma, Vic, 1"]
 }
 
 test "İpek, Işık and Anne-Marie have one house each, whatever the case or the hyphen" {

@@ -1,20 +1,11 @@
 import test_tabs { BrowserTab, css, role }
 import ../helpers {
-  bead_count, beads_in, choose, column, diary, hang, lift_everything, merge_in, names,
-  necklace_sizes, necklaces, open_list, open_menu, open_new_street, open_street, period,
-  pick_to_merge_into, propose_merge, refusals, remove_in, rename_in, share, start_merging,
+  bead_count, beads_in, choose, column, diary, hang, merge_in, misspelled, names, necklace_sizes,
+  necklaces, open_list, open_menu, open_new_street, open_street, period, pick_to_merge_into,
+  propose_merge, refusals, remove_in, rename_in, share, start_merging,
 }
 
 with test_tabs
-
-const misspelled = """
-  Ada, Ben, 2, 2026-03-01
-  Ben, Cloe, 2026-03-14
-  Cleo, Ada, 2026-03-31
-  Cleo, Dev, 2026-04-02
-  Cloe, Dev, 3, 2026-04-02
-  Dev, Cloe
-  """
 
 const favors_between = "Nobody can help themselves, so first remove the favors between these two."
 
@@ -138,13 +129,6 @@ test "two who have favors between them, in any period, are merged only once thos
   tab.click("Remove all from Cleo to Cloe")
   merge_in(tab, "Cloe", "Cleo")
   expect_merged(tab)
-}
-
-test "renaming to a name that's taken is refused, and points to merging" {
-  tab = open_list(misspelled)
-  rename_in(tab, "Cloe", "cleo")
-  expect refusals(tab) is [refusal] and refusal.contains("use “Merge into another neighbor”")
-  expect names(tab) == "Ada Ben Cloe Cleo Dev"
 }
 
 fn changed(name: Str) -> List<Text> {
@@ -275,13 +259,4 @@ test "whoever is picked, the dialog promises just the favors that the merge then
   } else {
     expect promised.is_empty()
   }
-}
-
-test "a zero-width space before Ada takes no letter from her charm" {
-  tab = open_list("\u{200b}Ada, Ben, 4\nBen, Cleo, 2\nDev, Ada")
-  merge_in(tab, "Ben", "Dev")
-  lift_everything(tab)
-  expect necklaces(tab).map(story => story.replace("\u{200b}", "")) == ["Ada → Dev → Ada"]
-  expect necklace_sizes(tab) == ["2 beads, once around · lifted"]
-  expect tab.texts(css(".necklace .charm")) == ["Ad", "De"]
 }

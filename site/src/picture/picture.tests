@@ -1,6 +1,8 @@
 // Those that ask where things are on the screen run in a real browser.
 import test_tabs { css }
-import ../helpers { caption, lift_everything, open_list, open_street, rename_in }
+import ../helpers {
+  caption, lift_everything, merge_in, necklace_sizes, necklaces, open_list, open_street, rename_in,
+}
 
 with test_tabs
 
@@ -71,4 +73,13 @@ test "a nameplate and a charm are shortened again once their rival is renamed" {
   rename_in(tab, "Maple Street 14", "Ben")
   expect tab.texts(css(".name")) == ["Maple Stree…", "Ben"]
   expect tab.texts(css(".charm")) == ["M1", "Be"]
+}
+
+test "a zero-width space before Ada takes no letter from her charm" {
+  tab = open_list("\u{200b}Ada, Ben, 4\nBen, Cleo, 2\nDev, Ada")
+  merge_in(tab, "Ben", "Dev")
+  lift_everything(tab)
+  expect necklaces(tab).map(story => story.replace("\u{200b}", "")) == ["Ada → Dev → Ada"]
+  expect necklace_sizes(tab) == ["2 beads, once around · lifted"]
+  expect tab.texts(css(".necklace .charm")) == ["Ad", "De"]
 }
