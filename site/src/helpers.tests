@@ -109,6 +109,8 @@ pub const the_list = """
   Cleo, Dev, 3
   """
 
+pub const the_pair = "Ada, Ben, 2, 2026-03-01\nAda, Cleo, 3, 2026-03-01"
+
 // Cloe is a slip for Cleo.
 pub const misspelled = """
   Ada, Ben, 2, 2026-03-01

@@ -2,7 +2,7 @@ import test_tabs { BrowserTab, css, open_blank_tab, wait }
 import ./helpers {
   bead_count, choose, hang, names, open_link_to, open_list, open_menu, open_new_street, open_saved,
   open_street, paste_list, pick_example, pick_to_merge_into, propose_merge, remove_in, rename_in,
-  replace_with_new_street, start_redating, start_renaming,
+  replace_with_new_street, start_redating, start_renaming, the_pair,
 }
 
 with test_tabs
@@ -29,6 +29,17 @@ test "a refused entry is no step to undo, and a new change ends Redo" {
   expect bead_count(tab) == 62 and tab.is_disabled("Undo")
   tab.click("One more from Ada to Ben")
   expect tab.is_disabled("Redo")
+}
+
+test "a name or a date that's saved as it was is no step to undo" {
+  tab = open_list(the_pair)
+  tab.reload()
+  rename_in(tab, "Ben", "Ben")
+  start_redating(tab, "from Ada to Ben, 1 March 2026")
+  tab.click("Save")
+  expect not tab.is_visible("Save") and tab.is_disabled("Undo")
+  rename_in(tab, "Ben", "BEN")
+  expect not tab.is_disabled("Undo")
 }
 
 test "Undo goes back 200 changes, and what it restores is saved" {

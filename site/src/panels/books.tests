@@ -1,7 +1,7 @@
 import test_tabs { BrowserTab, css, role, wait }
 import ../helpers {
   bead_count, beads_in, choose, column, hang, lift_everything, names, open_link_to, open_list,
-  open_menu, open_street, remove_in, the_list, two_full_months,
+  open_menu, open_street, remove_in, rename_in, the_list, the_pair, two_full_months,
 }
 
 with test_tabs
@@ -110,4 +110,12 @@ test "a neighbor's menu closes when another tab opens a street that has someone 
   expect tab.count(role(:menuitem)) == 4
   _ = open_link_to("Vic, Uma\nXi, Uma, 9")
   expect tab.count(role(:menuitem)) == 0 and names(tab) == "Vic Uma Xi" and bead_count(tab) == 10
+}
+
+test "a neighbor's menu stays open if another tab respells him, and closes if it renames him" {
+  (name, items) = each(("BEN", 4), ("Benny", 0))
+  tab = open_list(the_pair)
+  open_menu(tab, "Ben")
+  rename_in(open_street(), "Ben", name)
+  expect tab.count(role(:menuitem)) == items
 }

@@ -1,7 +1,7 @@
 import test_tabs { css, role, wait }
 import ../helpers {
   bead_count, beads_in, caption, lift_everything, names, necklace, necklace_sizes, open_list,
-  open_street, refusals, rename_in,
+  open_new_street, open_street, refusals, rename_in,
 }
 
 with test_tabs
@@ -31,6 +31,33 @@ test "a mistake is explained, changes nothing and keeps what was typed" {
   expect refusals(tab) == [message]
   expect tab.value("Who helped?") == giver
   expect bead_count(tab) == 62 and names(tab).ends_with("Ines")
+}
+
+test "of several mistakes, the form explains one at a time, from the top" {
+  tab = open_new_street()
+  tab.type("How many times?", "0")
+  tab.type("When?", "1999-12-31")
+  tab.click("Hang it up")
+  expect refusals(tab) == ["Say who helped."]
+  for (field, typed, message) in [
+    ("Who helped?", "Jun", "Say whom they helped."),
+    ("Helped whom?", "JUN", "Give a number from 1 to 999."),
+    ("How many times?", "1", "A date has to be from 2000 to 2099."),
+    ("When?", "2026-03-01", "A favor takes two different neighbors."),
+  ] {
+    tab.type(field, typed)
+    tab.click("Hang it up")
+    expect refusals(tab) == [message]
+  }
+}
+
+test "an invisible mark counts toward a name's 20 characters, but extra spaces don't" {
+  tab = open_new_street()
+  helpers.hang(tab, "Bartholomew Thompson", "Ada")
+  helpers.hang(tab, "\u{200b}Bartholomew Thompson", "Ada")
+  expect refusals(tab) == ["A name can have up to 20 characters."]
+  helpers.hang(tab, "  bartholomew   THOMPSON  ", "Ada")
+  expect tab.count(css(".house")) == 2 and beads_in(tab, ".strings") == "ab2"
 }
 
 test "pressing the button twice hangs the favor once" {

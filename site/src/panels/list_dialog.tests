@@ -1,5 +1,7 @@
 import test_tabs
-import ../helpers { bead_count, beads_in, names, open_new_street, refusals }
+import ../helpers {
+  bead_count, beads_in, names, open_list, open_new_street, paste_list, refusals, the_pair,
+}
 
 with test_tabs
 
@@ -16,4 +18,17 @@ test "a pasted list is hung whole or not at all, and outlasts its dialog" {
   tab.click("Hang them up")
   expect tab.is_visible("Hung 5 favors.")
   expect names(tab) == "Uma Vic" and beads_in(tab, ".strings") == "ab3 ba2"
+}
+
+test "a refused list and its refusal outlast Cancel, and the refusal goes once the list is edited" {
+  reason = "Line 1: Write it like this: Ada, Ben, 3, 2026-03-14"
+  tab = open_list(the_pair)
+  paste_list(tab, "Ada")
+  expect refusals(tab) == [reason]
+  tab.click("Cancel")
+  expect refusals(tab).is_empty()
+  tab.click("Or paste a whole list")
+  expect tab.value("List of favors") == "Ada" and refusals(tab) == [reason]
+  tab.type("List of favors", "Ada, Ben")
+  expect refusals(tab).is_empty()
 }

@@ -2,7 +2,7 @@ import test_tabs { BrowserTab, css, role }
 import ../helpers {
   bead_count, beads_in, choose, column, diary, hang, merge_in, misspelled, names, necklace_sizes,
   necklaces, open_list, open_menu, open_new_street, open_street, period, pick_to_merge_into,
-  propose_merge, refusals, remove_in, rename_in, share, start_merging,
+  propose_merge, refusals, remove_in, rename_in, share, start_merging, the_pair,
 }
 
 with test_tabs
@@ -175,6 +175,34 @@ test "a merge is off once another tab replaces the street, even with one of the 
   propose_merge(tab, "Cloe", "Cleo")
   open_street(address: share(sender)).click("Replace it")
   expect bead_count(tab) == 8 and refusals(tab) == changed("Cloe") and tab.is_disabled("Merge")
+}
+
+test "a merge is still made if another tab renames somebody else" {
+  (tab, other) = (open_list(the_pair), open_street())
+  propose_merge(tab, "Ben", "Cleo")
+  rename_in(other, "Ada", "Adele")
+  tab.click("Merge")
+  expect diary(tab) == ["1 March 2026, Adele, Cleo, 5"]
+}
+
+test "a neighbor whom another tab only respells has to be picked anew" {
+  (tab, other) = (open_list(the_pair), open_street())
+  propose_merge(tab, "Cleo", "Ben")
+  rename_in(other, "Ben", "BEN")
+  expect refusals(tab) == changed("Ben")
+  pick_to_merge_into(tab, "BEN")
+  tab.click("Merge")
+  expect diary(tab) == ["1 March 2026, Ada, BEN, 5"]
+}
+
+test "a merge minds the latest pick, and not an earlier one" {
+  (tab, other) = (open_list(misspelled), open_street())
+  propose_merge(tab, "Cloe", "Ada")
+  pick_to_merge_into(tab, "Cleo")
+  rename_in(other, "Ada", "Adele")
+  expect refusals(tab).is_empty()
+  rename_in(other, "Cleo", "Clea")
+  expect refusals(tab) == changed("Cleo")
 }
 
 test "a merge stays open through another tab's entries, and takes them in" {

@@ -1,7 +1,8 @@
 import test_tabs { BrowserTab, css, wait }
 import ../helpers {
   bead_count, beads_in, caption, choose, choose_months, hang, lift_everything, names, necklace,
-  open_list, open_street, period, pick_example, refusals, remove_in, the_list, two_full_months,
+  open_link_to, open_list, open_street, period, pick_example, refusals, remove_in, the_list,
+  two_full_months,
 }
 
 with test_tabs
@@ -117,6 +118,17 @@ test "every tab goes to All time when the street is replaced, and the question c
   for either in [tab, other] {
     expect period(either) == "All time" and bead_count(either) == 17
   }
+}
+
+test "undoing a replacement leaves each tab on its own period" {
+  first = open_list("Ada, Ben, 2, 2026-03-01\nBen, Ada, 2026-04-01")
+  second = open_link_to("Uma, Vic, 2026-03-05\nVic, Uma, 2, 2026-05-05")
+  choose(first, "March 2026")
+  choose(second, "May 2026")
+  second.click("Undo")
+  expect second.is_visible("A change was undone.")
+  expect caption(second) == "No favors hang in May 2026."
+  expect period(first) == "March 2026" and names(first) == "Ada Ben" and bead_count(first) == 2
 }
 
 test "a tab that slept through a replacement goes to All time when it comes back" {

@@ -1,11 +1,13 @@
 import test_tabs { BrowserTab, css }
 import ../helpers {
-  bead_count, beads_in, choose, diary, lift_everything, necklace, open_list, open_street,
-  paste_list, period, refusals, remove_in, replace_with_new_street, save_date, start_redating,
-  the_list, two_full_months,
+  bead_count, beads_in, choose, diary, lift_everything, merge_in, necklace, open_list, open_street,
+  paste_list, period, refusals, remove_in, rename_in, replace_with_new_street, save_date,
+  start_redating, the_list, the_pair, two_full_months,
 }
 
 with test_tabs
+
+const gone = "Those favors are no longer here as they were."
 
 test "a row can be given a date or moved, which merges it and changes no bead of All time" {
   tab = open_list(the_list)
@@ -80,11 +82,9 @@ test "whatever another tab saves, a new date never falls on other favors" {
   start_redating(tab, "from Ada to Ben, 1 March 2026")
   tab.store(:local, "street", other, is_heard: each(true, false))
   save_date(tab, "2026-03-02")
-  expect tab.is_visible("Those favors are no longer here as they were.")
+  expect tab.is_visible(gone)
   expect tab.stored(:local, "street") == other
 }
-
-const gone = "Those favors are no longer here as they were."
 
 test "a new date doesn't fall on the same row of another tab's new street" {
   (tab, other) = (open_list("Ada, Ben, 2, 2026-03-01"), open_street())
@@ -114,4 +114,56 @@ test "a new date takes in a pasted row, unless its own or a neighbor was removed
   start_redating(tab, "from Ada to Ben, 1 March 2026")
   save_date(tab, "2026-05-05")
   expect diary(other) == ["5 May 2026, Ada, Ben, 7"]
+}
+
+// Begins to change the date of the row from Ada to Ben, and returns that tab and a second one.
+fn half_redate_the_pair() -> (BrowserTab, BrowserTab) {
+  tab = open_list(the_pair)
+  start_redating(tab, "from Ada to Ben, 1 March 2026")
+  tab.type("New date", "2026-05-05")
+  (tab, open_street())
+}
+
+test "a new date is saved if another tab respells its neighbor, but not if it renames him" {
+  (name, is_refused, day) = each(("BEN", false, "5 May 2026"), ("Benny", true, "1 March 2026"))
+  (tab, other) = half_redate_the_pair()
+  rename_in(other, "Ben", name)
+  tab.click("Save")
+  expect tab.is_visible(gone) == is_refused
+  expect diary(other) == ["{day}, Ada, {name}, 2", "1 March 2026, Ada, Cleo, 3"]
+}
+
+test "a new date takes in the favors that another tab merges into its row" {
+  (tab, other) = half_redate_the_pair()
+  merge_in(other, "Cleo", "Ben")
+  tab.click("Save")
+  expect diary(other) == ["5 May 2026, Ada, Ben, 5"]
+}
+
+test "a new date is refused once another tab has merged or moved its row, even if that's undone" {
+  (tab, other) = half_redate_the_pair()
+  if each(false, true) {
+    merge_in(other, "Ben", "Cleo")
+  } else {
+    start_redating(other, "from Ada to Ben, 1 March 2026")
+    save_date(other, "2026-04-04")
+  }
+
+  other.click("Undo")
+  tab.click("Save")
+  expect refusals(tab) == [gone]
+  expect diary(other) == ["1 March 2026, Ada, Ben, 2", "1 March 2026, Ada, Cleo, 3"]
+}
+
+test "a new date says at once that its row has gone, and again when its neighbor has" {
+  (tab, other) = half_redate_the_pair()
+  other.click("Remove all from Ada to Ben")
+  expect refusals(tab) == [gone]
+  tab.type("New date", "2026-05-06")
+  expect refusals(tab).is_empty()
+  remove_in(other, "Ben")
+  expect refusals(tab) == [gone]
+  tab.type("New date", "2026-05-07")
+  tab.click("Clear the date")
+  expect refusals(tab) == [gone]
 }

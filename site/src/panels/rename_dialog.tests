@@ -1,7 +1,7 @@
 import test_tabs { BrowserTab }
 import ../helpers {
   bead_count, hang, misspelled, names, open_link_to, open_list, open_street, refusals, remove_in,
-  rename_in, save_name, start_renaming,
+  rename_in, save_name, start_renaming, the_pair,
 }
 
 with test_tabs
@@ -23,6 +23,13 @@ test "renaming to a name that's taken is refused, and points to merging" {
   rename_in(tab, "Cloe", "cleo")
   expect refusals(tab) is [refusal] and refusal.contains("use “Merge into another neighbor”")
   expect names(tab) == "Ada Ben Cloe Cleo Dev"
+}
+
+test "a refusal stays while another name is typed" {
+  tab = open_list(the_pair)
+  rename_in(tab, "Ben", " ")
+  tab.type("New name", "Benny")
+  expect refusals(tab) == ["A neighbor needs a name."]
 }
 
 test "a renaming is dropped if another tab removes that neighbor" {

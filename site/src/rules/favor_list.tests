@@ -256,6 +256,17 @@ fn refusal_of(list: Str) -> BadLine? {
   none
 }
 
+test "a line with two mistakes is refused for the one that's checked first" {
+  (line, reason) = each(
+    (`Ada; "Oak St, 12; 0`, "It has a stray quotation mark."),
+    ("Ada; Oak St, 12", "It mixes tabs, commas or semicolons."),
+    ("Ada; Oak St, 12; 0", "A name has a digit after a comma or a semicolon"),
+    ("Ada, Ben, 0, 2026-02-30", "“0” isn't a number from 1 to 999."),
+    ("Ada, ada, 1, 2026-02-30", "“2026-02-30” isn't a day from 2000 to 2099"),
+  )
+  expect refusal_of(line) is some(bad) and bad.reason.starts_with(reason)
+}
+
 test "a name may have a digit before its comma, or anywhere if it's in quotes" {
   read = add_to(Street(), "Smith, J; Ada; 2\nFlat 2, Oak St; Ada\nAda; \"Oak St, 12\"")
   expect read.names.values() == ["Smith, J", "Ada", "Flat 2, Oak St", "Oak St, 12"]
