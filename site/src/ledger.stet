@@ -9,7 +9,8 @@ import ./rules/favor { DatedFavor, Day, Favor, Neighbor }
 import ./rules/favor_list
 import ./rules/lifting { lift_all }
 import ./rules/period { Period }
-import ./rules/street { Refusal, Seen, Street, Times }
+import ./rules/refusal { Refusal }
+import ./rules/street { Seen, Street, Times }
 import ./rules/target { Target }
 import ./words
 

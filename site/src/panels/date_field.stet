@@ -2,7 +2,8 @@
 import browser { HTMLInputElement, document }
 import time
 import ../rules/favor { Day }
-import ../rules/street { Refusal, day_in }
+import ../rules/refusal { Refusal }
+import ../rules/street { day_in }
 
 // It's tied to no var. A var would have none for a mistyped date, just as for an empty field, and
 // the next click that changed the page would then wipe the mistake.

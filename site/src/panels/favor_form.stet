@@ -4,8 +4,9 @@ import locale
 import widgets/combobox { Combobox }
 import ../ledger
 import ../rules/direction { isolated }
+import ../rules/names { likeness }
 import ../rules/period { max_beads }
-import ../rules/street { Times, likeness }
+import ../rules/street { Times }
 import ../words
 import ./date_field { DateField, entered_day }
 import ./news

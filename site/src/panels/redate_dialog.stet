@@ -2,7 +2,7 @@
 import widgets/dialog { Dialog }
 import ../ledger
 import ../rules/favor { DatedFavor, Day }
-import ../rules/street { Refusal }
+import ../rules/refusal { Refusal }
 import ../words
 import ./date_field { DateField, entered_day }
 import ./lookout { Lookout }

@@ -1,8 +1,7 @@
 // What's written over a house or on a charm, where a whole name may not fit.
 import unicode
-import ./direction { isolated }
 import ./favor { Neighbor }
-import ./street { likeness, look, visible }
+import ./names { as_drawn, legible, likeness, visible }
 
 const longest_nameplate = 12
 
@@ -82,23 +81,11 @@ spec fn Badge.clashes(self, name: Str, names: Map<Neighbor, Text>) -> Bool {
   }
 }
 
-// Case counts here, since "MA" doesn't look like "Ma".
-fn as_drawn(text: Str) -> Text { unicode.nfc(look(isolated(text))) }
-
 fn Badge.usual(self, name: Str) -> Text {
   match self {
     :nameplate => unicode.truncate(legible(name), longest_nameplate)
     :charm => initials(legible(name))
   }
-}
-
-// Leaves out the invisible marks that would count as letters. Unlike `visible`, it keeps those that
-// belong to a letter, as the joiners in an emoji do.
-fn legible(name: Str) -> Text {
-  unicode.words(name)
-    .map(word => unicode.graphemes(word).list().filter(letter => visible(letter) != "").join(""))
-    .filter(word => word != "")
-    .join(" ")
 }
 
 // Mr Li and Mrs Öz get ML and MÖ, since both would otherwise be Mr.

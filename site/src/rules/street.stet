@@ -3,31 +3,11 @@ import json { Json }
 import time
 import unicode
 import ./favor { DatedFavor, Day, Favor, Neighbor, max_neighbors }
+import ./names { is_allowed, is_name, likeness, max_name_bytes, single_spaced, tidy_name }
 import ./period { Period, every_month_fits, max_beads, max_favors }
-
-pub const max_name_length = 20
-
-// A character can have any number of accents, but the longest emoji takes only 35 bytes.
-const max_name_bytes = 40 * max_name_length
+import ./refusal { Refusal }
 
 pub type Times = Int where 1 <= it <= max_beads
-
-pub table Refusal | message: Str {
-  no_name         | "A neighbor needs a name."
-  long_name       | "A name can have up to 20 characters."
-  name_taken      | "Another neighbor has that name. To join the two, use “Merge into another neighbor”."
-  moved_out       | "That neighbor no longer lives here."
-  gone            | "Those favors are no longer here as they were."
-  same_neighbor   | "A favor takes two different neighbors."
-  same_house      | "A merge takes two different neighbors."
-  favors_between  | "Nobody can help themselves, so first remove the favors between these two."
-  bad_day         | "That date is unfinished, or isn’t on the calendar. Correct it, or empty it for no date."
-  far_day         | "A date has to be from 2000 to 2099."
-  no_house        | "The street has room for 24 neighbors."
-  no_beads        | "The street has room for 5,000 favors."
-  full_month      | "A month has room for 999 favors."
-  full_undated    | "The street has room for 999 favors with no date."
-}
 
 // `names` is in the order of the houses.
 pub type Street {
@@ -509,58 +489,6 @@ pub fn day_in(text: Str, is_garbled: Bool) -> Day? fails Refusal {
   // A field takes a year of five digits, which doesn't parse.
   some(Day.of(time.Date.parse(text) else fail Refusal.far_day) else fail Refusal.far_day)
 }
-
-fn tidy_name(typed: Str) -> Text fails Refusal {
-  claim succeeds == is_allowed(single_spaced(typed))
-  claim if succeeds {
-    result == single_spaced(typed) and single_spaced(result) == result
-  }
-
-  name = single_spaced(typed)
-
-  // The prover doesn't know this much about `unicode.words`, so it's checked on every call.
-  if single_spaced(name) != name { panic("a tidy name changed when it was tidied again") }
-
-  if name.chars.all(c => c.is_space() or unicode.is_default_ignorable(c)) { fail Refusal.no_name }
-  if name.size > max_name_bytes or unicode.grapheme_count(name) > max_name_length {
-    fail Refusal.long_name
-  }
-
-  name
-}
-
-// "Jo  Ann " becomes "Jo Ann", which is still another name than "Joann".
-fn single_spaced(typed: Str) -> Text { unicode.words(typed).join(" ") }
-
-// Names that look the same, apart from their case, belong to the same neighbor. Turkish pairs İ
-// with i and I with ı, so all four are one letter. A key has İ as an i with a dot added.
-pub fn likeness(name: Str) -> Text {
-  unicode.nfc(look(unicode.name_key(name)).replace("ı", "i").replace("i\u{307}", "i"))
-}
-
-// One keyboard's apostrophe or hyphen looks like another's.
-pub fn look(text: Str) -> Text {
-  visible(text)
-    .replace("’", "'")
-    .replace("‘", "'")
-    .replace("ʼ", "'")
-    .replace("\u{2010}", "-")
-    .replace("\u{2011}", "-")
-    .replace("–", "-")
-}
-
-pub fn visible(text: Str) -> Text {
-  single_spaced(unicode.split_where(text, unicode.is_default_ignorable).join(""))
-}
-
-// A name has something to see, and fits on a house.
-fn is_name(name: Str) -> Bool {
-  name.chars.any(c => not c.is_space() and not unicode.is_default_ignorable(c))
-    and unicode.grapheme_count(name) <= max_name_length
-}
-
-// A name that's entered has to be small too. One that's already saved may not be.
-spec fn is_allowed(name: Str) -> Bool { is_name(name) and name.size <= max_name_bytes }
 
 // A street is full just when every number is in use.
 proof fn count_houses(names: Map<Neighbor, Text>) {
