@@ -9,6 +9,7 @@ import ./rules/favor { DatedFavor, Day, Favor, Neighbor }
 import ./rules/favor_list
 import ./rules/lifting { lift_all }
 import ./rules/period { Period }
+import ./rules/period_choice { opening_period, settle }
 import ./rules/refusal { Refusal }
 import ./rules/street { Seen, Street, Times }
 import ./rules/target { Target }
@@ -32,11 +33,11 @@ live replacements =
 live reversals = storage.slot("reversals", u32(0), shows_notice: false)
 
 pub live street = @saved.value
-var chosen = @street.opening_period()
+var chosen = opening_period(@street)
 
 pub live is_unreadable = @saved.is_unreadable
 pub live times_replaced = @replacements.value +% @reversals.value
-pub live period = @street.settle(@chosen)
+pub live period = settle(@chosen, @street)
 pub live plan = lift_all(@period.beads(@street.favors))
 pub live nameplates = Badge.nameplate.texts(@street.names)
 pub live charms = Badge.charm.texts(@street.names)
@@ -73,7 +74,7 @@ pub fn show(wanted: Period) -> Bool {
   true
 }
 
-fn start_over() { @chosen = @street.opening_period() }
+fn start_over() { @chosen = opening_period(@street) }
 
 pub fn record(helper: Str, helped: Str, times: Times, day: Day?) -> Favor {
   change(it => it.record(helper, helped, times, day: day))

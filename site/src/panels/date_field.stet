@@ -1,9 +1,9 @@
 // The field in which a favor's day is entered.
 import browser { HTMLInputElement, document }
 import time
+import ../rules/date_input { day_in }
 import ../rules/favor { Day }
 import ../rules/refusal { Refusal }
-import ../rules/street { day_in }
 
 // It's tied to no var. A var would have none for a mistyped date, just as for an empty field, and
 // the next click that changed the page would then wipe the mistake.

@@ -1,6 +1,5 @@
 // Who lives on a street, and the favors that they've done for each other.
 import json { Json }
-import time
 import unicode
 import ./favor { DatedFavor, Day, Favor, Neighbor, max_neighbors }
 import ./names { is_allowed, is_name, likeness, max_name_bytes, single_spaced, tidy_name }
@@ -77,36 +76,6 @@ fn Street.build_house(edit self, neighbor: Neighbor, typed: Str) fails Refusal {
 
 spec fn times_listed(rows: [(DatedFavor, Times)], favor: DatedFavor) -> Int {
   rows.sum(((listed, times)) => if listed == favor { times } else { 0 })
-}
-
-// Where the page opens.
-pub fn Street.opening_period(self) -> Period {
-  claim result.fits(@favors)
-  claim if @favors.size <= max_beads { result == :all_time } else { @is_latest_month(result) }
-
-  if Period.all_time.fits(@favors) { return :all_time }
-  Period.around(@favors.max_by(favor => favor.recency())?.day)
-}
-
-spec fn Street.is_latest_month(self, month: Period) -> Bool {
-  any last in @favors {
-    last.day is not none
-      and month == Period.around(last.day)
-      and every other in @favors { not other.is_later_than(last) }
-  }
-}
-
-// The period to show, once a change may have made the chosen one too large.
-pub fn Street.settle(self, chosen: Period) -> Period {
-  claim result.fits(@favors)
-  claim if chosen.fits(@favors) { result == chosen } else { @is_latest_month(result) }
-
-  if chosen.fits(@favors) { chosen } else { @opening_period() }
-}
-
-// Nothing that's on the street is ever out of reach.
-pub proof fn every_favor_can_be_shown(street: Street, day: Day?) {
-  claim street.settle(Period.around(day)).covers(day)
 }
 
 spec fn Street.has_room(self, times: Int, day: Day?) -> Bool {
@@ -470,24 +439,6 @@ fn remove_house(edit names: Map<Neighbor, Text>, neighbor: Neighbor) {
   claim names.keys() == (old names).keys().filter(other => other != neighbor)
 
   names.retain((other, _) => other != neighbor)
-}
-
-// Reads a date field. A browser gives no text for a date that's half typed or impossible, and says
-// so by `is_garbled`.
-pub fn day_in(text: Str, is_garbled: Bool) -> Day? fails Refusal {
-  spec is_empty = text.is_empty() and not is_garbled
-  spec is_day = not is_garbled and time.Date.parse(text) is some(date) and 2000 <= date.year <= 2099
-  claim succeeds == (is_empty or is_day)
-  claim if succeeds and is_day { result == time.Date.parse(text) }
-
-  // No mistake passes for no date.
-  claim if succeeds { (result is none) == is_empty }
-
-  if is_garbled { fail Refusal.bad_day }
-  if text.is_empty() { return none }
-
-  // A field takes a year of five digits, which doesn't parse.
-  some(Day.of(time.Date.parse(text) else fail Refusal.far_day) else fail Refusal.far_day)
 }
 
 // A street is full just when every number is in use.

@@ -60,17 +60,6 @@ test "a saved street is refused if it has over 5,000 favors" {
   expect (read is none) == (count == 5001)
 }
 
-test "the page opens on All time while that fits, and then on the latest month" {
-  var street = Street()
-  expect street.opening_period() == :all_time
-  _ = street.record("Ada", "Ben", 1, day: day("2099-01-01"))
-  _ = street.record("Ada", "Ben", 997, day: day("2025-12-31"))
-  _ = street.record("Ada", "Ben", 1)
-  expect street.opening_period() == :all_time
-  _ = street.record("Ada", "Ben", 1)
-  expect street.opening_period() == month("2099-01")
-}
-
 test "a bead can be taken back, or its whole string cut" {
   var fewer = three_neighbors(), cut = three_neighbors()
   fewer.take_back(favors("ab")[0], :all_time)
