@@ -206,7 +206,7 @@ pub fn Street.add(edit self, favor: DatedFavor, times: Times) fails Refusal {
   claim @favors == old @favors + List.filled(if succeeds { times } else { 0 }, favor)
   claim identical(@names, old @names)
 
-  if not (@names.has(favor.helper) and @names.has(favor.helped)) { fail Refusal.no_name }
+  if not (@names.has(favor.helper) and @names.has(favor.helped)) { fail Refusal.moved_out }
   if favor.helper == favor.helped { fail Refusal.same_neighbor }
   if @favors.size + times > max_favors { fail Refusal.no_beads }
   if Period.around(favor.day).count(@favors) + times > max_beads { fail no_room_on(favor.day) }

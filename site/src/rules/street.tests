@@ -96,6 +96,12 @@ test "renaming a number that nobody has makes no house" {
   expect street == three_neighbors()
 }
 
+test "a favor from or to a number that nobody has is refused for want of that neighbor" {
+  var street = three_neighbors()
+  expect street.add(undated(each("ad", "da"))[0], 1) fails Refusal.moved_out
+  expect street == three_neighbors()
+}
+
 test "a newcomer gets the last house, and none of the favors of someone who left" {
   var street = three_neighbors()
   street.move_out(0)
