@@ -11,8 +11,8 @@ import ./rules/lifting { lift_all }
 import ./rules/period { Period }
 import ./rules/period_choice { opening_period, settle }
 import ./rules/refusal { Refusal }
-import ./rules/street { Seen, Street, Times }
-import ./rules/target { Target }
+import ./rules/street { Street, Times }
+import ./rules/target { Concern, Seen, Target }
 import ./words
 
 // Two versions have the same `lineage` unless the street was replaced between them.
@@ -96,19 +96,21 @@ pub fn replace_with(other: Street) {
   start_over()
 }
 
-pub fn add_one(done: Favor, during: Period) { correct_string(done, it => it.repeat(done, during)) }
+pub fn add_one(done: Favor, during: Period) {
+  correct(:string(done), it => it.repeat(done, during))
+}
 
 pub fn take_back(done: Favor, during: Period) {
-  correct_string(done, it => it.take_back(done, during))
+  correct(:string(done), it => it.take_back(done, during))
 }
 
 pub fn cut_string(done: Favor, during: Period) {
-  correct_string(done, it => it.cut_string(done, during))
+  correct(:string(done), it => it.cut_string(done, during))
 }
 
 // Returns how many favors went with them, from every period.
 pub fn move_out(neighbor: Neighbor) -> Int {
-  correct([neighbor], :moved_out, it => {
+  correct(:neighbor(neighbor), it => {
     before = it.favors.size
     it.move_out(neighbor)
     before - it.favors.size
@@ -116,39 +118,31 @@ pub fn move_out(neighbor: Neighbor) -> Int {
 }
 
 pub fn rename(neighbor: Neighbor, name: Str) {
-  correct([neighbor], :moved_out, it => it.set_name(neighbor, name))
+  correct(:neighbor(neighbor), it => it.set_name(neighbor, name))
 }
 
 // Returns how many favors moved, from every period.
 pub fn merge(stray: Seen, kept: Seen) -> Int {
-  correct([stray.neighbor, kept.neighbor], :moved_out, it => it.merge(stray, kept))
+  correct(:merge([stray.neighbor, kept.neighbor]), it => it.merge(stray, kept))
 }
 
 // Returns the row's favors as they now are.
 pub fn redate(row: DatedFavor, day: Day?) -> List<DatedFavor> {
-  correct_string(row.bead(), it => List.filled(it.redate(row, day), row.bead().on(day)))
+  correct(:row(row), it => List.filled(it.redate(row, day), row.bead().on(day)))
 }
 
-// These neighbors, as this tab now shows them.
-pub fn target(neighbors: [Neighbor]) -> Target { Target(neighbors, @street, @times_replaced) }
+// What a correction is meant for, as this tab now shows it.
+pub fn target(concern: Concern) -> Target { Target(concern, @street.names, @times_replaced) }
 
-fn correct_string<R: Owned>(done: Favor, make_change: pure fn(edit Street) -> R fails Refusal) -> R
+// A change that's refused if a save that this tab hasn't heard of has taken a neighbor from it. The
+// street itself refuses one whose row has gone.
+fn correct<R: Owned>(concern: Concern, make_change: pure fn(edit Street) -> R fails Refusal) -> R
     fails Refusal {
-  correct([done.helper, done.helped], :gone, make_change)
-}
-
-// A change that goes by turns. It's refused if a save that this tab hasn't heard of has taken any
-// of these neighbors away. The saves that it does hear of are a Lookout's job.
-fn correct<R: Owned>(
-  neighbors: [Neighbor],
-  refusal: Refusal,
-  make_change: pure fn(edit Street) -> R fails Refusal,
-) -> R fails Refusal {
-  meant = target(neighbors)
+  meant = target(concern)
   read_again()
   count = @times_replaced
   change(it => {
-    if not meant.is_on(it, count) { fail refusal }
+    if meant.has_lost_neighbor(it.names, count) { fail concern.refusal() }
     make_change(edit it)
   })
 }

@@ -1,13 +1,19 @@
 import ../ledger
-import ../rules/favor { Neighbor }
+import ../rules/target { Concern }
 
-// Goes inside a correction that stays open, and draws nothing. It calls `on.gone` as soon as the
-// street is replaced or one of these neighbors has left, before a namesake can take their place.
-pub view Lookout(neighbors: List<Neighbor>, on.gone) {
-  var meant = ledger.target(neighbors)
+// Goes inside a correction that stays open, and draws nothing. It calls `on.gone` at each loss, as
+// soon as that happens, so a namesake or a row that looks the same can't take the place of the old.
+pub view Lookout(concern: Concern, on.gone) {
+  var meant = ledger.target(concern)
 
-  task watch {
-    run while not @meant.is_on(ledger.street, ledger.times_replaced)
+  task watch_neighbors {
+    run while @meant.has_lost_neighbor(ledger.street.names, ledger.times_replaced)
+
+    on.gone()
+  }
+
+  task watch_row {
+    run while @meant.has_lost_row(ledger.street.favors)
 
     on.gone()
   }

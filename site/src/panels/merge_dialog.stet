@@ -4,27 +4,27 @@ import widgets/menus
 import widgets/toasts
 import ../ledger
 import ../rules/direction { isolated }
-import ../rules/street { Seen }
+import ../rules/target { Seen }
 import ../words
+import ./lookout { Lookout }
 import ./name_tag { NameTag }
 
 pub view MergeDialog(stray: Seen, on.close) {
   var picked: Seen? = none
   var problem = ""
   var is_off = false
-  var times_replaced = ledger.times_replaced
 
   live have_favors_between = @picked is some(kept)
     and not ledger.street.favors_between(stray.neighbor, kept.neighbor).is_empty()
 
-  // Once another tab has taken either away, a newcomer with the same name and turn won't do.
-  task notice_changes {
-    restart on ledger.street.names, ledger.times_replaced
+  fn call_off() {
+    (@is_off, @problem) = (true, words.changed_meanwhile(stray.name))
+  }
 
-    if ledger.times_replaced != @times_replaced or not ledger.street.is_as_seen(stray) {
-      (@is_off, @problem) = (true, words.changed_meanwhile(stray.name))
-    } else if not @is_off and @picked is some(kept) and not ledger.street.is_as_seen(kept) {
-      (@problem, @picked) = (words.changed_meanwhile(kept.name), none)
+  // Another can be picked, unless the whole merge is off.
+  fn drop_pick(kept: Seen) {
+    if not @is_off {
+      (@picked, @problem) = (none, words.changed_meanwhile(kept.name))
     }
   }
 
@@ -33,6 +33,10 @@ pub view MergeDialog(stray: Seen, on.close) {
     if @problem.is_empty() { on.close() }
   }
 
+  <Lookout concern={:merge([stray.neighbor])} on.gone={call_off()}/>
+  if @picked is some(kept) {
+    <Lookout key={kept.neighbor} concern={:merge([kept.neighbor])} on.gone={drop_pick(kept)}/>
+  }
   <Dialog aria-label="Merge {isolated(stray.name)}" on.close={on.close()}>
     <form on.submit={submit()}>
       <h2>"Merge {isolated(stray.name)} into another neighbor"</h2>

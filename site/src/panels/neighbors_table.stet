@@ -9,7 +9,7 @@ import ../motion
 import ../rules/direction { isolated }
 import ../rules/favor { Neighbor }
 import ../rules/figures { Standing }
-import ../rules/street { Seen }
+import ../rules/target { Seen }
 import ../spotlight
 import ../words
 import ./lookout { Lookout }
@@ -81,7 +81,7 @@ pub view NeighborsTable() {
 view Changes(row: Row, on.rename, on.merge) {
   <Menu class="ghost icon small" aria-label="Change {isolated(row.name)}">
     view label() { <Icon name={icons.ellipsis}/> }
-    <Lookout neighbors={[row.neighbor]} on.gone={menus.close_menu()}/>
+    <Lookout concern={:neighbor(row.neighbor)} on.gone={menus.close_menu()}/>
     <MenuItem on.click={spotlight.bring_into_view(:neighbor(row.neighbor))}>
       "Show in the picture"
     </MenuItem>

@@ -12,13 +12,6 @@ pub view RedateDialog(row: DatedFavor, giver: Str, receiver: Str, on.close) {
   var problem = ""
   var is_off = false
 
-  // Once another tab has taken the row away, one that looks the same won't do.
-  task watch_row {
-    run while not ledger.street.favors.has(row)
-
-    call_off()
-  }
-
   fn call_off() { (@is_off, @problem) = (true, Refusal.gone.message) }
 
   fn submit() {
@@ -36,7 +29,7 @@ pub view RedateDialog(row: DatedFavor, giver: Str, receiver: Str, on.close) {
     on.close()
   }
 
-  <Lookout neighbors={[row.helper, row.helped]} on.gone={call_off()}/>
+  <Lookout concern={:row(row)} on.gone={call_off()}/>
   <Dialog aria-label="Change a date" on.close={on.close()}>
     <form novalidate on.submit={submit()} on.input={@problem = ""}>
       <h2>"Favors {words.between(giver, receiver)}"</h2>

@@ -17,7 +17,7 @@ pub view RenameDialog(neighbor: Neighbor, name: Str, on.close) {
     on.close()
   }
 
-  <Lookout neighbors={[neighbor]} on.gone={on.close()}/>
+  <Lookout concern={:neighbor(neighbor)} on.gone={on.close()}/>
   <Dialog aria-label="Rename {isolated(name)}" on.close={on.close()}>
     <form on.submit={save()}>
       <h2>"Rename {isolated(name)}"</h2>

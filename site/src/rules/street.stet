@@ -5,6 +5,7 @@ import ./favor { DatedFavor, Day, Favor, Neighbor, max_neighbors }
 import ./names { is_allowed, is_name, likeness, max_name_bytes, single_spaced, tidy_name }
 import ./period { Period, every_month_fits, max_beads, max_favors }
 import ./refusal { Refusal }
+import ./target { Seen }
 
 pub type Times = Int where 1 <= it <= max_beads
 
@@ -88,11 +89,6 @@ fn no_room_on(day: Day?) -> Refusal {
 
 pub fn Street.name(self, neighbor: Neighbor) -> Text {
   @names.get(neighbor) else panic("nobody on the street has this number")
-}
-
-// A number is given out again once its neighbor has gone, so it takes a name to know them by.
-pub fn Street.still_has(self, neighbor: Neighbor, known_as: Str) -> Bool {
-  @names.get(neighbor) is some(own) and likeness(own) == likeness(known_as)
 }
 
 fn Street.find(self, name: Str) -> Neighbor? {
@@ -359,12 +355,6 @@ pub fn Street.move_out(edit self, neighbor: Neighbor) {
   remove_house(edit @names, neighbor)
 }
 
-// A neighbor as someone saw them, which may have been before another tab's change.
-pub data Seen { neighbor: Neighbor, name: Text }
-
-// This is stricter than `still_has`, since a merge chooses between spellings.
-pub fn Street.is_as_seen(self, seen: Seen) -> Bool { @names.get(seen.neighbor) == seen.name }
-
 // Gives one neighbor's favors to another and takes their house away. Returns how many favors moved.
 pub fn Street.merge(edit self, stray: Seen, kept: Seen) -> Int fails Refusal {
   spec gone = stray.neighbor
@@ -407,7 +397,8 @@ pub fn Street.merge(edit self, stray: Seen, kept: Seen) -> Int fails Refusal {
   }
 
   (from, into) = (stray.neighbor, kept.neighbor)
-  if not (@is_as_seen(stray) and @is_as_seen(kept)) { fail Refusal.moved_out }
+  if not stray.is_still_in(@names, :exact_spelling) { fail Refusal.moved_out }
+  if not kept.is_still_in(@names, :exact_spelling) { fail Refusal.moved_out }
   if from == into { fail Refusal.same_house }
   if not @favors_between(from, into).is_empty() { fail Refusal.favors_between }
 
