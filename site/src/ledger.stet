@@ -4,6 +4,7 @@ import storage
 import extra/undo { History }
 import widgets/toasts
 import ./examples { Example }
+import ./replacements { replacement_log }
 import ./rules/badges { Badge }
 import ./rules/favor { DatedFavor, Day, Favor, Neighbor }
 import ./rules/favor_list
@@ -15,28 +16,27 @@ import ./rules/street { Street, Times }
 import ./rules/target { Concern, Seen, Target }
 import ./words
 
-// Two versions have the same `lineage` unless the street was replaced between them.
+pub table Step | done: Str {
+  undo         | "undone"
+  redo         | "redone"
+}
+
+// What Undo or Redo brings back.
 data Version { street: Street, lineage: Int }
 
 var history = History<Version>.new(max_steps: 200)
-var lineage = 0
 
 // Undoing after another tab has saved would erase that tab's work.
 live saved =
   storage.slot("street", Example.lantern_lane.street(), on.outside_change: @history.clear())
 
-// A save doesn't say whether it changed the street or replaced it, so this tells the other tabs.
-live replacements =
-  storage.slot("replacements", u32(0), shows_notice: false, on.outside_change: start_over())
-
-// This counts the replacements that were undone or redone, which leave each tab's period alone.
-live reversals = storage.slot("reversals", u32(0), shows_notice: false)
+live replacements = replacement_log(on.replaced_elsewhere: start_over())
 
 pub live street = @saved.value
 var chosen = opening_period(@street)
 
 pub live is_unreadable = @saved.is_unreadable
-pub live times_replaced = @replacements.value +% @reversals.value
+pub live times_replaced = @replacements.count
 pub live period = settle(@chosen, @street)
 pub live plan = lift_all(@period.beads(@street.favors))
 pub live nameplates = Badge.nameplate.texts(@street.names)
@@ -55,7 +55,6 @@ task catch_up {
 fn read_again() {
   @saved.read_again()
   @replacements.read_again()
-  @reversals.read_again()
 }
 
 // A period that was outgrown doesn't come back by itself, as after an Undo.
@@ -91,8 +90,7 @@ pub fn record_list(list: Str) -> List<DatedFavor> {
 
 pub fn replace_with(other: Street) {
   change(it => it = other)
-  @lineage += 1
-  @replacements.change(count => count = count +% 1)
+  @replacements.record()
   start_over()
 }
 
@@ -147,34 +145,30 @@ fn correct<R: Owned>(concern: Concern, make_change: pure fn(edit Street) -> R fa
   })
 }
 
-// These two write over whatever is saved, so they first look for a save that they haven't heard of.
-pub fn step_back() {
-  @saved.read_again()
-  var version = Version { street: @street, lineage: @lineage }
-  if @history.undo(edit version) { restore(version, "undone") }
-}
-
-pub fn step_forward() {
-  @saved.read_again()
-  var version = Version { street: @street, lineage: @lineage }
-  if @history.redo(edit version) { restore(version, "redone") }
-}
-
-// The period on show may hide all that this does, so it always says so.
-fn restore(version: Version, done: Str) {
-  toasts.show(words.restored(done, version.street.favors.size - @street.favors.size))
-  if version.lineage != @lineage { @reversals.change(count => count = count +% 1) }
-  @lineage = version.lineage
-  @saved.set(version.street)
-}
-
 fn change<R: Owned, E>(make_change: pure fn(edit Street) -> R fails E) -> R fails E {
   (before, outcome) = @saved.change(it => (copy it, make_change(edit it)))
 
   // `!=` doesn't see the order of the houses.
   if before != @street or before.names.keys() != @street.names.keys() {
-    @history.record(Version { street: before, lineage: @lineage })
+    @history.record(Version { street: before, lineage: @replacements.lineage })
   }
 
   outcome
+}
+
+pub fn take_step(step: Step) {
+  // This writes over whatever is saved, so it first looks for a save that it hasn't heard of.
+  @saved.read_again()
+  var version = Version { street: @street, lineage: @replacements.lineage }
+  has_moved = match step {
+    :undo => @history.undo(edit version)
+    :redo => @history.redo(edit version)
+  }
+
+  if not has_moved { return }
+
+  // The period on show may hide all that this does, so it always says so.
+  toasts.show(words.restored(step.done, version.street.favors.size - @street.favors.size))
+  @replacements.return_to(version.lineage)
+  @saved.set(version.street)
 }

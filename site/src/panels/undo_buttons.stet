@@ -1,22 +1,17 @@
 // Undo and Redo, by button and by key.
 import icons { Icon }
 import widgets/shortcuts { Command }
-import ../ledger
-
-type Step = back | forward
+import ../ledger { Step }
 
 var listener = shortcuts.Listener()
 
 pub fn hear_key(event: KeyEvent) {
   commands = [
-    Command { id: Step.back, label: "Undo", keys: "mod+z" },
-    Command { id: Step.forward, label: "Redo", keys: "mod+shift+z" },
+    Command { id: Step.undo, label: "Undo", keys: "mod+z" },
+    Command { id: Step.redo, label: "Redo", keys: "mod+shift+z" },
   ]
 
-  match @listener.press(event, commands) else return {
-    :back => ledger.step_back()
-    :forward => ledger.step_forward()
-  }
+  if @listener.press(event, commands) is some(step) { ledger.take_step(step) }
 }
 
 pub view UndoButtons() {
@@ -25,7 +20,7 @@ pub view UndoButtons() {
     aria-label="Undo"
     data-tip="Undo"
     disabled={not ledger.can_undo}
-    on.click={ledger.step_back()}
+    on.click={ledger.take_step(:undo)}
   >
     <Icon name={icons.undo_2}/>
   </button>
@@ -34,7 +29,7 @@ pub view UndoButtons() {
     aria-label="Redo"
     data-tip="Redo"
     disabled={not ledger.can_redo}
-    on.click={ledger.step_forward()}
+    on.click={ledger.take_step(:redo)}
   >
     <Icon name={icons.redo_2}/>
   </button>
