@@ -48,3 +48,16 @@ pub type Few = Int where 0 <= it < 5
 pub fn among_few(pairs: [(Few, Few)]) -> List<Favor> {
   pairs.map(((helper, helped)) => Favor { helper, helped })
 }
+
+// Names, and how each may be written in a list.
+pub table Spelling | name: Str    | cell: Str {
+  plain            | "Ada"        | "Ada"
+  padded           | "ADA"        | " ADA "
+  two_words        | "Jo Ann"     | "Jo  Ann"
+  one_word         | "Joann"      | "Joann"
+  quoted           | "Li, J"      | `"Li, J"`
+  nickname         | `Al "Bo" Li` | `Al "Bo" Li`
+  numeral          | "12"         | "12"
+}
+
+pub type Count = Int where 1 <= it <= 12

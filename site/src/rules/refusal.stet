@@ -1,4 +1,6 @@
-// Why the street refuses an entry or a correction, in the words that the page shows.
+// Why something is refused, in the words that the page shows.
+
+// The street's reasons to refuse an entry or a correction.
 pub table Refusal | message: Str {
   no_name         | "A neighbor needs a name."
   long_name       | "A name can have up to 20 characters."
@@ -15,3 +17,6 @@ pub table Refusal | message: Str {
   full_month      | "A month has room for 999 favors."
   full_undated    | "The street has room for 999 favors with no date."
 }
+
+// A refusal whose words depend on what was asked for.
+pub data Problem { message: Text }
