@@ -11,7 +11,7 @@ import ./rules/favor_list
 import ./rules/lifting { lift_all }
 import ./rules/period { Period }
 import ./rules/period_choice { opening_period, settle }
-import ./rules/refusal { Refusal }
+import ./rules/refusal { Problem, Refusal }
 import ./rules/street { Street, Times }
 import ./rules/target { Concern, Seen, Target }
 import ./words
@@ -66,11 +66,9 @@ task move_on {
   @chosen = @period
 }
 
-// Returns false if the period is too large to show.
-pub fn show(wanted: Period) -> Bool {
-  if not wanted.fits(@street.favors) { return false }
+pub fn show(wanted: Period) fails Problem {
+  if not wanted.fits(@street.favors) { fail Problem { message: words.too_large(wanted, @street) } }
   @chosen = wanted
-  true
 }
 
 fn start_over() { @chosen = opening_period(@street) }

@@ -1,19 +1,19 @@
 // Takes many favors at once, typed or pasted from a spreadsheet.
-import widgets/dialog { Dialog }
 import ../ledger
 import ../words
+import ./form_dialog { FormDialog }
 import ./news
 
 pub view ListButton() {
   var is_open = false
-  var problem = ""
 
-  // This outlasts the dialog, so that a stray click outside it doesn't lose a long list.
+  // These outlast the dialog, so that a stray click outside it doesn't lose a long list.
   var list = ""
+  var refusal: Text? = none
 
   fn submit() {
     added = ledger.record_list(@list) catch bad {
-      @problem = "Line {bad.number}: {bad.reason}"
+      @refusal = "Line {bad.number}: {bad.reason}"
       return
     }
 
@@ -23,27 +23,27 @@ pub view ListButton() {
 
   <button class="link" on.click={@is_open = true}>"Or paste a whole list"</button>
   if @is_open {
-    <Dialog aria-label="Paste a list" on.close={@is_open = false}>
-      <form on.submit={submit()} on.input={@problem = ""}>
-        <h2>"Paste a list"</h2>
-        <p class="muted">
-          "On each line, put who helped, whom they helped, how many times, and the date if you "
-          "know it. "
-          "Columns from a spreadsheet work too, without their headings."
-        </p>
-        <textarea
-          aria-label="List of favors"
-          autofocus
-          rows="8"
-          placeholder="Ada, Ben, 3, 2026-03-14\nBen, Cleo, 1"
-          value={edit @list}
-        ></textarea>
-        if not @problem.is_empty() { <p class="danger" role="alert">{@problem}</p> }
-        <footer>
-          <button type="button" on.click={@is_open = false}>"Cancel"</button>
-          <button class="primary" disabled={@list.is_blank()}>"Hang them up"</button>
-        </footer>
-      </form>
-    </Dialog>
+    <FormDialog
+      title="Paste a list"
+      submit_label="Hang them up"
+      can_submit={not @list.is_blank()}
+      refusal={@refusal}
+      on.input={@refusal = none}
+      on.submit={submit()}
+      on.close={@is_open = false}
+    >
+      <p class="muted">
+        "On each line, put who helped, whom they helped, how many times, and the date if you "
+        "know it. "
+        "Columns from a spreadsheet work too, without their headings."
+      </p>
+      <textarea
+        aria-label="List of favors"
+        autofocus
+        rows="8"
+        placeholder="Ada, Ben, 3, 2026-03-14\nBen, Cleo, 1"
+        value={edit @list}
+      ></textarea>
+    </FormDialog>
   }
 }

@@ -1,2 +1,4 @@
 .field { display: grid; gap: 0.375rem; }
-p { margin: 0; }
+
+/* This reaches the refusal too, which the frame draws. */
+.merge :global(p) { margin: 0; }

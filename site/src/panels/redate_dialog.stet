@@ -1,47 +1,54 @@
 // Changes, gives or clears the date of one of the Diary's rows.
-import widgets/dialog { Dialog }
 import ../ledger
-import ../rules/favor { DatedFavor, Day }
+import ../rules/favor { DatedFavor }
 import ../rules/refusal { Refusal }
 import ../words
 import ./date_field { DateField, entered_day }
+import ./form_dialog { FormDialog }
 import ./lookout { Lookout }
 import ./news
 
 pub view RedateDialog(row: DatedFavor, giver: Str, receiver: Str, on.close) {
-  var problem = ""
+  var refusal: Text? = none
   var is_off = false
 
-  fn call_off() { (@is_off, @problem) = (true, Refusal.gone.message) }
+  fn call_off() { (@is_off, @refusal) = (true, Refusal.gone.message) }
 
-  fn submit() {
-    save(entered_day("new-date")) catch refusal { @problem = refusal.message }
-  }
-
-  fn save(day: Day?) {
-    if @is_off { return call_off() }
-    moved = ledger.redate(row, day) catch refusal {
-      @problem = refusal.message
+  fn submit(is_clearing: Bool = false) {
+    move_row(is_clearing) catch problem {
+      @refusal = problem.message
       return
     }
 
-    news.announce(words.redated(moved[0].day), moved)
     on.close()
   }
 
+  fn move_row(is_clearing: Bool) {
+    day = if is_clearing { none } else { entered_day("new-date") }
+    if @is_off { fail Refusal.gone }
+    news.announce(words.redated(day), ledger.redate(row, day))
+  }
+
   <Lookout concern={:row(row)} on.gone={call_off()}/>
-  <Dialog aria-label="Change a date" on.close={on.close()}>
-    <form novalidate on.submit={submit()} on.input={@problem = ""}>
-      <h2>"Favors {words.between(giver, receiver)}"</h2>
-      <label>"New date" <DateField id="new-date" start={row.day} autofocus/></label>
-      if not @problem.is_empty() { <p class="danger" role="alert">{@problem}</p> }
-      <footer>
-        if row.day is not none {
-          <button type="button" class="ghost" on.click={save(none)}>"Clear the date"</button>
-        }
-        <button type="button" on.click={on.close()}>"Cancel"</button>
-        <button class="primary">"Save"</button>
-      </footer>
-    </form>
-  </Dialog>
+
+  // With `novalidate`, a mistyped date gets the page's reason, and not the browser's.
+  <FormDialog
+    title="Favors {words.between(giver, receiver)}"
+    label="Change a date"
+    submit_label="Save"
+    refusal={@refusal}
+    novalidate
+    on.input={@refusal = none}
+    on.submit={submit()}
+    on.close={on.close()}
+  >
+    <label>"New date" <DateField id="new-date" start={row.day} autofocus/></label>
+    view other_buttons() {
+      if row.day is not none {
+        <button type="button" class="ghost" on.click={submit(is_clearing: true)}>
+          "Clear the date"
+        </button>
+      }
+    }
+  </FormDialog>
 }

@@ -1,16 +1,17 @@
-import widgets/dialog { Dialog }
+// Gives a neighbor a new name. Its refusal stays on show while another is typed.
 import ../ledger
 import ../rules/direction { isolated }
 import ../rules/favor { Neighbor }
+import ./form_dialog { FormDialog }
 import ./lookout { Lookout }
 
 pub view RenameDialog(neighbor: Neighbor, name: Str, on.close) {
   var typed: Text = name
-  var problem = ""
+  var refusal: Text? = none
 
-  fn save() {
-    ledger.rename(neighbor, @typed) catch refusal {
-      @problem = refusal.message
+  fn submit() {
+    ledger.rename(neighbor, @typed) catch problem {
+      @refusal = problem.message
       return
     }
 
@@ -18,15 +19,13 @@ pub view RenameDialog(neighbor: Neighbor, name: Str, on.close) {
   }
 
   <Lookout concern={:neighbor(neighbor)} on.gone={on.close()}/>
-  <Dialog aria-label="Rename {isolated(name)}" on.close={on.close()}>
-    <form on.submit={save()}>
-      <h2>"Rename {isolated(name)}"</h2>
-      <label>"New name" <input autofocus autocomplete="off" value={edit @typed}/></label>
-      if not @problem.is_empty() { <p class="danger" role="alert">{@problem}</p> }
-      <footer>
-        <button type="button" on.click={on.close()}>"Cancel"</button>
-        <button class="primary">"Save"</button>
-      </footer>
-    </form>
-  </Dialog>
+  <FormDialog
+    title="Rename {isolated(name)}"
+    submit_label="Save"
+    refusal={@refusal}
+    on.submit={submit()}
+    on.close={on.close()}
+  >
+    <label>"New name" <input autofocus autocomplete="off" value={edit @typed}/></label>
+  </FormDialog>
 }
