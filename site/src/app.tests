@@ -1,12 +1,23 @@
 import test_tabs { BrowserTab, css, open_blank_tab, wait }
 import ./helpers {
-  bead_count, beads_in, caption, hang, lift_everything, names, necklace, open_list, open_street,
-  paste_list, reads_forward, refusals,
+  bead_count, beads_in, caption, hang, lift_everything, names, necklace, necklace_sizes, necklaces,
+  open_list, open_street, paste_list, reads_forward, refusals,
 }
 
 with test_tabs
 
 const lantern_lane = "ab5 bc3 bd3 ca3 cd3 ce2 de6 di3 ed4 ef5 fg4 fh3 ga2 gh4 hc2 hi6 ig4"
+
+test "the walk through the page in README.md goes as it says" {
+  tab = open_list("Ada, Ben, 2, 2026-03-01\nBen, Cleo, 1, 2026-03-14\nCleo, Ada, 1, 2026-03-31")
+  expect names(tab) == "Ada Ben Cleo"
+  expect caption(tab) == "4 favors hang between the balconies. 1 necklace is hiding among them."
+  lift_everything(tab)
+  expect necklaces(tab) == ["Ada → Ben → Cleo → Ada"]
+  expect necklace_sizes(tab) == ["3 beads, once around · lifted"]
+  expect beads_in(tab, ".strings") == "ab1"
+  expect caption(tab) == "3 of 4 favors came back around, and 1 flowed onward."
+}
 
 test "each favor hangs as one bead, on the string between its two neighbors" {
   tab = open_street()
