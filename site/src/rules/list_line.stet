@@ -145,11 +145,14 @@ fn read_day(cell: Str) -> Day? fails Problem {
 // for the end of a name. "Flat 1-2-3" isn't one.
 fn looks_like_date(text: Str) -> Bool {
   lower = text.lower_ascii()
-  has_month = time.month_names.any(month => lower.contains(month[..3].lower_ascii()))
-  if lower.chars.any(c => c is 'a'..='z') and not has_month { return false }
+  if lower.chars.any(c => c is 'a'..='z') and not has_month_name(lower) { return false }
 
   numbers = unicode.split_where(text, c => not c.is_digit()).filter(digits => not digits.is_empty())
   numbers.size >= 3 or (numbers.size == 2 and numbers.any(digits => digits.size == 4))
+}
+
+fn has_month_name(lower: Str) -> Bool {
+  time.month_names.any(month => lower.contains(month[..3].lower_ascii()))
 }
 
 fn is_mark(c: Char) -> Bool { c is '\t' | ';' | ',' }
